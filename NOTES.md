@@ -1,0 +1,23 @@
+# Notes
+
+## Open questions
+
+SPEC.md is a brief, which reads as Cooke's classical model. Where it's silent, this is what was decided.
+
+- **What do low, middle and high claim?** The 5th, 50th and 95th percentiles, in every study.
+- **May two of an expert's values be equal?** No. An interval with no width would be infinitely narrow, and would take all of the weight.
+- **Which interval has an answer that equals one of the values?** The one below it. So an answer equal to `low` is a miss, and one equal to `high` isn't.
+- **When is a test answer locked?** Opening the round locks every question and answer, in the same change. A wrong answer can't be mended after that: delete the study and start again.
+- **Should a poorly calibrated expert be cut off?** The classical model can drop those under a threshold. SPEC.md names none, so everyone keeps some weight, however little.
+- **Who sees what after closing?** The coordinator sees everything. An expert sees the pooled ranges and their own score, and is never shown a test answer. But a score hints at the answers, and a small panel's pool hints at the others' ranges.
+- **May an expert skip a question?** No, since skipping the hard test questions would raise their weight.
+
+## What must always hold
+
+1. Low, middle and high are in order, in every expert's range and every pooled one.
+2. Weights come only from test questions whose answers were locked before the round opened.
+3. Every test answer falls into exactly one of an expert's four intervals.
+4. Nobody else sees an expert's ranges before the study closes, and nobody else can write them.
+5. Only the coordinator is shown the test answers, and the coordinator is never one of the study's experts.
+6. A closed study never changes.
+7. The result without an expert is the one that the study would have had if they'd never taken part.
