@@ -1,0 +1,58 @@
+// Scores and weighs the experts. This module is given only the test questions, so nothing else can
+// affect a weight.
+import json { Json }
+import math { pi }
+import ./distributions { Scale, distributions }
+import ./ranges { Attempt, Interval, Range, Tally, Value, tally }
+
+// A test question, with each expert's range for it.
+pub data Test { scale: Scale, answer: Value, ranges: List<Range> }
+
+pub data Score is Json {
+  intervals: Tally,
+  calibration: F64,  // from 0 to 1, for whether the answers fell where the expert said they would
+  information: F64,  // above 0, for how narrow the ranges were on average
+  weight: F64,       // calibration times information, as a share of the panel's total
+}
+
+// Returns a score for each expert, in the order of the tests' ranges.
+pub fn score_experts(tests: [Test], expert_count: Size) -> List<Score> {
+  require not tests.is_empty() and expert_count > 0
+  require tests.all(test => test.ranges.size == expert_count)
+
+  claim result.size == expert_count
+  claim every score in result { score.intervals.total() == tests.size }
+
+  spreads = tests.map(test => distributions(test.scale, test.ranges, test.answer))
+  scores = List.filled_by(expert_count, expert => {
+    intervals =
+      tally(tests.map(test => Attempt { range: test.ranges[expert], answer: test.answer }))
+    calibration = calibration_of(intervals)
+    information = spreads.sum(spread => spread[expert].information()) / F64(tests.size)
+    Score { intervals, calibration, information, weight: calibration * information }
+  })
+
+  total = scores.sum(score => score.weight)
+  scores.map(score => Score { ..score, weight: score.weight / total })
+}
+
+// The chance that a perfectly calibrated expert's tally would be at least this far from 5%, 45%,
+// 45% and 5%, by the likelihood ratio test. It stays above zero for up to 200 test questions.
+fn calibration_of(intervals: Tally) -> F64 {
+  statistic = Interval.all.sum(interval => {
+    count = intervals.count(interval)
+    if count == 0 { return 0.0 }
+
+    // Dividing whole numbers gives a perfect tally exactly 0, and never a little less.
+    2.0 * F64(count) * (F64(100 * count) / F64(interval.percent * intervals.total())).ln()
+  })
+
+  chi_square_tail(statistic)
+}
+
+// The upper tail of the chi-square distribution with three degrees of freedom. One minus the lower
+// tail would round to 0 for a poor expert.
+fn chi_square_tail(statistic: F64) -> F64 {
+  half = statistic / 2.0
+  half.sqrt().erfc() + 2.0 * (half / pi).sqrt() * (-half).exp()
+}

@@ -1,0 +1,73 @@
+fn calibration(
+  up_to_low: Size,
+  low_to_middle: Size,
+  middle_to_high: Size,
+  above_high: Size,
+) -> F64 {
+  calibration_of(Tally { up_to_low, low_to_middle, middle_to_high, above_high })
+}
+
+test "the chi-square tail matches the printed tables" {
+  expect chi_square_tail(0.0) == 1.0
+  expect chi_square_tail(0.352).is_near(0.95, 1e-4)
+  expect chi_square_tail(2.366).is_near(0.5, 1e-4)
+  expect chi_square_tail(7.815).is_near(0.05, 1e-5)
+  expect chi_square_tail(16.266).is_near(0.001, 1e-6)
+}
+
+// The figures are from mpmath's incomplete gamma function.
+test "calibration matches a reference" {
+  expect calibration(1, 4, 4, 1).is_near(0.828308171679657, 1e-13)
+  expect calibration(0, 5, 5, 0).is_near(0.550455445742338, 1e-13)
+  expect calibration(3, 2, 2, 3).is_near(0.001805002578813747, 1e-15)
+  expect calibration(10, 0, 0, 0).is_near(6.130301443428208e-13, 1e-25)
+}
+
+test "only a perfect tally has a calibration of 1, and none has 0" {
+  for total in 1..=40 {
+    for a in 0..=total {
+      for b in 0..=total - a {
+        for c in 0..=total - a - b {
+          score = calibration(a, b, c, total - a - b - c)
+          is_perfect = a * 20 == total and b == 9 * a and c == b
+          expect if is_perfect { score == 1.0 } else { 0.0 < score < 1.0 }
+        }
+      }
+    }
+  }
+
+  expect calibration(0, 0, 0, 200) > 0.0
+}
+
+fn around(middle: F64, reach: F64) -> Range {
+  Range { low: middle - reach, middle, high: middle + reach }
+}
+
+// Ten tests whose answers are all 0. `range_for` is given the expert and the test.
+fn weights(expert_count: Size, range_for: fn(Int, Int) -> Range) -> List<F64> {
+  tests = List.filled_by(10, at => {
+    ranges = List.filled_by(expert_count, expert => range_for(expert, at))
+    Test { scale: :linear, answer: 0.0, ranges }
+  })
+
+  score_experts(tests, expert_count).map(score => score.weight)
+}
+
+// A middle that's above the answer on every other test, and below it on the rest.
+fn near_miss(at: Int) -> F64 {
+  if at % 2 == 0 { 1.0 } else { -1.0 }
+}
+
+test "of two experts who are right as often, the narrower weighs more" {
+  found = weights(2, (expert, at) => around(near_miss(at), [2.0, 20.0][expert]))
+  expect found[0] > 0.9 and found.sum().is_near(1.0, 1e-12)
+}
+
+test "a narrow range doesn't make up for missing" {
+  found = weights(2, (expert, at) => around(near_miss(at), [0.001, 20.0][expert]))
+  expect 0.0 < found[0] < 1e-6
+}
+
+test "experts who all miss every test in the same way share the weight equally" {
+  expect weights(4, (_, _) => around(50.0, 1.0)).all(weight => weight.is_near(0.25, 1e-12))
+}
