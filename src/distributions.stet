@@ -23,6 +23,16 @@ pub fn Scale.distance(self, from: F64, to: F64) -> F64 {
   }
 }
 
+type Number = F64 where not it.is_nan()
+
+// The value that's `distance` above `from`.
+pub fn Scale.advance(self, from: F64, distance: F64) -> Number {
+  match self {
+    :linear => from + distance
+    :log => from * distance.exp()
+  }
+}
+
 pub type Distribution {
   pub readonly range: Range,
   scale: Scale,
@@ -62,4 +72,18 @@ pub fn Distribution.information(self) -> F64 {
     claimed = F64(interval.percent) / 100.0
     claimed * (claimed * @whole_width / @widths[Int(interval)]).ln()
   })
+}
+
+// The probability that the quantity is at most `value`, which has to be between the two ends.
+pub fn Distribution.probability_up_to(self, value: F64) -> F64 {
+  Range { low, middle, high } = @range
+  if value <= low { return 0.05 - @probability_between(:up_to_low, value, low) }
+  if value <= middle { return 0.5 - @probability_between(:low_to_middle, value, middle) }
+  if value <= high { return 0.95 - @probability_between(:middle_to_high, value, high) }
+  0.95 + @probability_between(:above_high, high, value)
+}
+
+// Both values are in `interval`.
+fn Distribution.probability_between(self, interval: Interval, from: F64, to: F64) -> F64 {
+  F64(interval.percent) / 100.0 * @scale.distance(from, to) / @widths[Int(interval)]
 }

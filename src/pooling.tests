@@ -1,0 +1,79 @@
+fn range(low: F64, middle: F64, high: F64) -> Range { Range { low, middle, high } }
+
+fn Pooled.values(self) -> List<F64> { [@low, @middle, @high] }
+
+test "experts who agree get exactly their range back" {
+  agreed = range(0.1, 3.0, 7.7)
+  expect pool(each(Scale.all), [agreed, agreed, agreed], [0.1, 0.7, 0.2]).values()
+    == [0.1, 3.0, 7.7]
+}
+
+test "experts who disagree give a range that covers them both" {
+  // The ends are -1 and 11. At 0 the blend has 2.5% + 0.28%, and it gains 22.5% + 0.28% by 1.
+  pooled = pool(:linear, [range(0.0, 1.0, 2.0), range(8.0, 9.0, 10.0)], [0.5, 0.5])
+  expect pooled.low.is_near(4.0 / 41.0, 1e-12)
+  expect pooled.middle.is_near(5.0, 1e-12)
+  expect pooled.high.is_near(10.0 - 4.0 / 41.0, 1e-12)
+}
+
+test "an expert with no weight doesn't move the result" {
+  pooled = pool(:linear, [range(0.0, 1.0, 2.0), range(-8.0, 0.5, 10.0)], [1.0, 0.0])
+  expect pooled.values() == [0.0, 1.0, 2.0]
+}
+
+test "the narrowest and widest ranges can be pooled" {
+  start = each(1e-100, 1.0, 9e99)
+  next = start.nextafter(1e100)
+  ranges = [range(start, next, next.nextafter(1e100)), range(1e-100, 1.0, 1e100)]
+  share = each(1e-260, 0.5, 0.999)
+  pooled = pool(each(Scale.all), ranges, [share, 1.0 - share])
+  expect 1e-100 <= pooled.low <= pooled.middle <= pooled.high <= 1e100
+}
+
+// ## A plain version
+// It works on the logarithms themselves, and checks each pooled value by putting it back in the
+// blend.
+
+type Step = Int where 1 <= it <= 12  // Small steps make experts share values.
+data Opinion { first: Step, second: Step, third: Step, say: Step }
+
+fn Opinion.range(self) -> Range {
+  range(F64(@first), F64(@first + @second), F64(@first + @second + @third))
+}
+
+fn plain_probability(scale: Scale, ranges: [Range], weights: [F64], value: F64) -> F64 {
+  rows = ranges.map(each => [each.low, each.middle, each.high].map(x => position(scale, x)))
+  all = rows.flat_map(row => row).sorted_by(x => x)
+  margin = (all[all.size - 1] - all[0]) / 10.0
+  levels = [0.0, 0.05, 0.5, 0.95, 1.0]
+
+  var total = 0.0
+  for expert, row in rows {
+    points = [all[0] - margin, row[0], row[1], row[2], all[all.size - 1] + margin]
+    for i in 0..4 {
+      covered = (position(scale, value) - points[i]) / (points[i + 1] - points[i])
+      total += weights[expert] * (levels[i + 1] - levels[i]) * covered.clamp(0.0, 1.0)
+    }
+  }
+
+  total
+}
+
+fn position(scale: Scale, value: F64) -> F64 {
+  if scale == :log { value.ln() } else { value }
+}
+
+test "the blend has 5%, 50% and 95% below the pooled values" (
+  scale: Scale,
+  first: Opinion,
+  others: List<Opinion>,
+) {
+  opinions = [first] + others
+  ranges = opinions.map(opinion => opinion.range())
+  total = opinions.sum(opinion => F64(opinion.say).powi(4))
+  weights = opinions.map(opinion => F64(opinion.say).powi(4) / total)
+
+  for at, value in pool(scale, ranges, weights).values() {
+    expect plain_probability(scale, ranges, weights, value).is_near([0.05, 0.5, 0.95][at], 1e-12)
+  }
+}
