@@ -78,8 +78,14 @@ pub fn Distribution.information(self) -> F64 {
 pub fn Distribution.probability_up_to(self, value: F64) -> F64 {
   Range { low, middle, high } = @range
   if value <= low { return 0.05 - @probability_between(:up_to_low, value, low) }
-  if value <= middle { return 0.5 - @probability_between(:low_to_middle, value, middle) }
-  if value <= high { return 0.95 - @probability_between(:middle_to_high, value, high) }
+  if value <= middle {
+    return 0.5 - @probability_between(:low_to_middle, value, middle)
+  }
+
+  if value <= high {
+    return 0.95 - @probability_between(:middle_to_high, value, high)
+  }
+
   0.95 + @probability_between(:above_high, high, value)
 }
 

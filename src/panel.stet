@@ -1,0 +1,109 @@
+// The whole method: from a study's questions and its experts' ranges to scores and pooled ranges.
+import ./distributions { Scale }
+import ./pooling { Pooled, pool }
+import ./ranges { Range, Value }
+import ./scoring { Score, Test, score_experts }
+
+// What a question asks about. It's a test if the answer is known, and otherwise an unknown.
+pub data Quantity { scale: Scale, answer: Value? }
+
+// One expert's ranges, in the order of the questions.
+pub type Sheet = List<Range>
+
+pub data Outcome {
+  scores: List<Score>,    // by expert
+  pooled: List<Pooled?>,  // by question, and none for a test
+}
+
+pub fn combine(quantities: [Quantity], sheets: [Sheet]) -> Outcome {
+  require not sheets.is_empty() and sheets.all(sheet => sheet.size == quantities.size)
+  require quantities.any(quantity => quantity.answer is not none)
+
+  claim identical(result.scores, score_experts(tests_among(quantities, sheets), sheets.size))
+  claim result.pooled.size == quantities.size
+  claim every at, quantity in quantities {
+    (result.pooled[at] is none) == (quantity.answer is not none)
+  }
+
+  scores = score_experts(tests_among(quantities, sheets), sheets.size)
+  weights = scores.map(score => score.weight)
+  var pooled = List<Pooled?>()
+  for at, quantity in quantities {
+    is_test = quantity.answer is not none
+    pooled.push(if is_test { none } else { pool(quantity.scale, ranges_for(at, sheets), weights) })
+  }
+
+  Outcome { scores, pooled }
+}
+
+// Starts again without one expert, and doesn't just share out their weight. Their ranges also set
+// the ends of the others' distributions, and so had a part in everyone's information.
+pub fn combine_without(quantities: [Quantity], sheets: [Sheet], expert: Size) -> Outcome {
+  require sheets.size >= 2 and expert < sheets.size
+
+  claim identical(result, combine(quantities, sheets[..expert] + sheets[expert + 1..]))
+
+  var others = copy sheets
+  _ = others.remove(expert)
+  combine(quantities, others)
+}
+
+fn tests_among(quantities: [Quantity], sheets: [Sheet]) -> List<Test> {
+  require sheets.all(sheet => sheet.size == quantities.size)
+
+  claim identical(result, tests_before(quantities.size, quantities, sheets))
+
+  var tests = List<Test>()
+  for at, quantity in quantities {
+    invariant identical(tests, tests_before(at, quantities, sheets))
+
+    answer = quantity.answer else continue
+    tests.push(Test { scale: quantity.scale, answer, ranges: ranges_for(at, sheets) })
+  }
+
+  tests
+}
+
+fn ranges_for(question: Size, sheets: [Sheet]) -> List<Range> {
+  sheets.map(sheet => sheet[question])
+}
+
+// Whatever the experts say about the unknowns, their scores and weights are the same.
+pub proof fn only_tests_are_scored(quantities: [Quantity], a: [Sheet], b: [Sheet]) {
+  require not a.is_empty() and a.size == b.size
+  require a.all(sheet => sheet.size == quantities.size)
+  require b.all(sheet => sheet.size == quantities.size)
+  require quantities.any(quantity => quantity.answer is not none)
+  require every at, quantity in quantities {
+    if quantity.answer is not none { identical(ranges_for(at, a), ranges_for(at, b)) }
+  }
+
+  claim if combine(quantities, a) returns one and combine(quantities, b) returns other {
+    identical(one.scores, other.scores)
+  }
+
+  same_tests(quantities.size, quantities, a, b)
+}
+
+proof fn same_tests(end: Int, quantities: [Quantity], a: [Sheet], b: [Sheet]) {
+  require a.all(sheet => sheet.size == quantities.size)
+  require b.all(sheet => sheet.size == quantities.size)
+  require 0 <= end <= quantities.size
+  require every at, quantity in quantities {
+    if quantity.answer is not none { identical(ranges_for(at, a), ranges_for(at, b)) }
+  }
+
+  claim identical(tests_before(end, quantities, a), tests_before(end, quantities, b))
+
+  if end > 0 { same_tests(end - 1, quantities, a, b) }
+}
+
+spec fn tests_before(end: Int, quantities: [Quantity], sheets: [Sheet]) -> [Test] {
+  require 0 <= end <= quantities.size and sheets.all(sheet => sheet.size == quantities.size)
+
+  if end == 0 { return [] }
+  earlier = tests_before(end - 1, quantities, sheets)
+  quantity = quantities[end - 1]
+  answer = quantity.answer else return earlier
+  earlier + [Test { scale: quantity.scale, answer, ranges: ranges_for(end - 1, sheets) }]
+}
