@@ -2,10 +2,7 @@
 // state.stet wouldn't allow, with a reason for the client.
 part of state
 
-import error
-
-// Returns the new study with its id.
-pub fn State.add_study(edit self, edit tx: Tx, title: Title) -> (Text, Study) {
+pub fn State.add_study(edit self, edit tx: Tx, title: Title) -> Summary {
   if @studies.count_by(it => it.coordinator, tx.user_id) >= max_studies {
     fail error.conflict("You coordinate too many studies.", code: "too_many_studies")
   }
@@ -13,5 +10,44 @@ pub fn State.add_study(edit self, edit tx: Tx, title: Title) -> (Text, Study) {
   id = tx.new_id()
   study = Study { title, coordinator: tx.user_id }
   @studies.insert(id, study)
-  (id, study)
+  study.summary(id, tx.user_id)
+}
+
+// ## Experts
+
+pub fn State.invite(edit self, tx: Tx, study_id: Str, name: Str) -> Expert {
+  var study = @coordinated_by(tx.user_id, study_id)
+  study.check_not_closed()
+
+  member = tx.members.by_name(name)
+    else fail error.with_field(error.bad_request("has no account", code: "no_such_account"), "name")
+
+  if member.id == study.coordinator {
+    fail error.conflict("The coordinator can't be an expert too.", code: "is_coordinator")
+  }
+
+  if study.experts.has(member.id) {
+    fail error.conflict("That expert is already invited.", code: "already_invited")
+  }
+
+  if study.experts.size >= max_experts {
+    fail error.conflict("A study can have {max_experts} experts.", code: "too_many_experts")
+  }
+
+  study.experts[member.id] = member.name
+  @studies.put(study_id, study)
+  Expert { id: member.id, name: member.name }
+}
+
+pub fn State.uninvite(edit self, tx: Tx, study_id: Str, expert_id: Str) {
+  var study = @coordinated_by(tx.user_id, study_id)
+  study.check_not_closed()
+  if not study.experts.has(expert_id) { fail error.not_found() }
+
+  study.experts.retain((id, _) => id != expert_id)
+  @studies.put(study_id, study)
+}
+
+fn Study.check_not_closed(self) {
+  if @phase == :closed { fail error.conflict("The study has closed.", code: "closed") }
 }

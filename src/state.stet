@@ -1,23 +1,39 @@
 // The stored data, and the rules that every change to it has to follow. The tables are private, so
 // routes reach them only through this module's functions.
-part changes
+part access, changes
 
+import error
+import json { Json }
 import server/saved_state { Tx }
 import server/store
 
 const max_studies = 1_000  // for each coordinator
+const max_experts = 50     // in each study
 
 pub type Title = Text
   where not it.is_blank() and it.char_count() <= 200, "must have 1 to 200 characters"
 
 pub type Phase = draft | open | closed
 
-pub data Study { title: Title, coordinator: Text, phase: Phase = :draft }
+type Study {
+  title: Title,
+  coordinator: Text,
+  phase: Phase = :draft,
+  experts: Map<Text, Text> = Map(),  // their names, by account id
+}
+  // The coordinator knows the test answers.
+  claim not @experts.has(@coordinator)
 
-data StudyIndexes { coordinator: store.Index<Text> }
+pub Study is store.Row
+
+data StudyIndexes { coordinator: store.Index<Text>, person: store.Index<Text> }
 
 StudyIndexes is store.Indexes<Text, Study> {
-  fn add_keys(edit self, _id: Text, study: Study) { @coordinator.add(study.coordinator) }
+  fn add_keys(edit self, _id: Text, study: Study) {
+    @coordinator.add(study.coordinator)
+    @person.add(study.coordinator)
+    for expert_id, _ in study.experts { @person.add(expert_id) }
+  }
 }
 
 pub type State { studies: store.Table<Text, Study, store.InMemory, StudyIndexes> = store.Table() }

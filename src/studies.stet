@@ -2,21 +2,37 @@
 import json { Json }
 import server/http { Created, Reply, Request, Response, SignedIn }
 import server/verbs { Verbs }
-import ./state { database, Phase, Study, Title }
+import ./state { database, Summary, Title }
 
-pub fn add_routes(edit router: http.Router<Text>) { router.write("POST /studies", create) }
-
-data StudyReply is Json { id: Text, title: Text, phase: Phase }
-
-fn study_reply(id: Str, study: Study) -> StudyReply {
-  StudyReply { id, title: study.title, phase: study.phase }
+pub fn add_routes(edit router: http.Router<Text>) {
+  router.write("POST /studies", create)
+  router.read("GET /studies", list)
+  router.read("GET /studies/:study_id", show)
 }
 
 data NewStudy is Json { title: Title }
 
 fn create(caller: SignedIn<Text>, request: Request, new: NewStudy) -> Response {
-  database.write(request, caller, (state, tx) => {
-    (id, study) = state.add_study(edit tx, new.title)
-    Created(study_reply(id, study)).respond()
+  database.write(
+    request,
+    caller,
+    (state, tx) => Created(state.add_study(edit tx, new.title)).respond(),
+  )
+}
+
+type PageSize = Int where 1 <= it <= 200
+data Wanted is http.Query { from: Text = "", limit: PageSize = 50 }
+
+data Studies { studies: List<Summary>, next: Text? }
+Studies is Json { writes_null = true }
+
+fn list(caller: SignedIn<Text>, request: Request, wanted: Wanted) -> Studies {
+  database.read(request, state => {
+    page = state.summaries(caller, wanted.from, wanted.limit)
+    Studies { studies: page.items, next: page.next }
   })
+}
+
+fn show(caller: SignedIn<Text>, request: Request, study_id: Str) -> Summary {
+  database.read(request, state => state.summary(caller, study_id))
 }

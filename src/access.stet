@@ -1,0 +1,60 @@
+// Who may see what. Routes read the tables only through these functions.
+part of state
+
+import server/http { SignedIn }
+
+// To anyone who isn't part of it, a study doesn't exist.
+fn State.study_for(self, user_id: Str, study_id: Str) -> Study {
+  claim succeeds
+    == (@studies.row(study_id) is some(study)
+      and (study.coordinator == user_id or study.experts.has(user_id)))
+  claim if succeeds {
+    @studies.row(study_id) is some(study) and identical(study, result)
+  }
+
+  study = error.found(@studies.get(study_id))
+  if study.coordinator != user_id and not study.experts.has(user_id) { fail error.not_found() }
+  study
+}
+
+fn State.coordinated_by(self, user_id: Str, study_id: Str) -> Study {
+  study = @study_for(user_id, study_id)
+  if study.coordinator != user_id {
+    fail error.forbidden("Only the coordinator can do that.", code: "not_coordinator")
+  }
+
+  study
+}
+
+pub type Role = coordinator | expert
+
+// What everyone in a study may see of it. An expert isn't told who the others are.
+pub data Summary { id: Text, title: Text, phase: Phase, role: Role }
+pub Summary is Json
+
+fn Study.summary(self, id: Str, user_id: Str) -> Summary {
+  role: Role = if @coordinator == user_id { :coordinator } else { :expert }
+  Summary { id, title: @title, phase: @phase, role }
+}
+
+pub fn State.summary(self, caller: SignedIn<Text>, study_id: Str) -> Summary {
+  @study_for(caller.id, study_id).summary(study_id, caller.id)
+}
+
+// The studies that the caller coordinates or is invited to, newest first.
+pub fn State.summaries(
+  self,
+  caller: SignedIn<Text>,
+  cursor: Str,
+  limit: Int,
+) -> store.Page<Summary> {
+  rows = @studies.all_with_key(it => it.person, caller.id).reversed()
+  rows.page(cursor, limit, (id, study) => study.summary(id, caller.id))
+}
+
+pub data Expert { id: Text, name: Text }
+pub Expert is Json
+
+pub fn State.experts(self, caller: SignedIn<Text>, study_id: Str) -> List<Expert> {
+  @coordinated_by(caller.id, study_id).experts.map((id, name) => Expert { id, name })
+}
