@@ -58,3 +58,30 @@ pub Expert is Json
 pub fn State.experts(self, caller: SignedIn<Text>, study_id: Str) -> List<Expert> {
   @coordinated_by(caller.id, study_id).experts.map((id, name) => Expert { id, name })
 }
+
+// ## Questions
+
+// Returns each question with its id, in the order that they were added.
+pub fn State.questions(self, caller: SignedIn<Text>, study_id: Str) -> List<(Text, Question)> {
+  // To anyone but the coordinator, a test looks like any other question.
+  claim if succeeds and @studies.row(study_id)?.coordinator != caller.id {
+    every entry in result { entry.1.quantity.answer is none }
+  }
+
+  study = @study_for(caller.id, study_id)
+  questions = @questions_of(study_id)
+  if study.coordinator == caller.id { return questions }
+
+  study.check_has_opened()
+  questions.map(((id, question)) => {
+    (id, Question { ..question, quantity: Quantity { ..question.quantity, answer: none } })
+  })
+}
+
+fn State.questions_of(self, study_id: Str) -> List<(Text, Question)> {
+  @questions.all().under(study_id).to_list().map((((_, id), question)) => (id, question))
+}
+
+fn State.quantities_of(self, study_id: Str) -> List<Quantity> {
+  @questions.all().under(study_id).values().map(question => question.quantity)
+}

@@ -48,6 +48,65 @@ pub fn State.uninvite(edit self, tx: Tx, study_id: Str, expert_id: Str) {
   @studies.put(study_id, study)
 }
 
+// ## Questions
+
+// Returns the question's id.
+pub fn State.add_question(edit self, edit tx: Tx, study_id: Str, take question: Question) -> Text {
+  @coordinated_by(tx.user_id, study_id).check_is_draft()
+  if @questions.count_under(study_id) >= max_questions {
+    fail error.conflict("A study can have {max_questions} questions.", code: "too_many_questions")
+  }
+
+  id = tx.new_id()
+  @questions.insert((study_id, id), question)
+  id
+}
+
+pub fn State.replace_question(edit self, tx: Tx, study_id: Str, id: Str, take question: Question) {
+  @coordinated_by(tx.user_id, study_id).check_is_draft()
+  if not @questions.has((study_id, id)) { fail error.not_found() }
+  @questions.put((study_id, id), question)
+}
+
+pub fn State.remove_question(edit self, tx: Tx, study_id: Str, id: Str) {
+  @coordinated_by(tx.user_id, study_id).check_is_draft()
+  if not @questions.has((study_id, id)) { fail error.not_found() }
+  @questions.remove((study_id, id))
+}
+
+// ## Phases
+
+// This locks the questions and their answers.
+pub fn State.open_round(edit self, tx: Tx, study_id: Str) -> Summary {
+  var study = @coordinated_by(tx.user_id, study_id)
+  study.check_is_draft()
+
+  quantities = @quantities_of(study_id)
+  if quantities.all(quantity => quantity.answer is none) {
+    fail error.conflict("Add a test question, with its answer.", code: "no_test_question")
+  }
+
+  if quantities.all(quantity => quantity.answer is not none) {
+    fail error.conflict("Add a question whose answer is unknown.", code: "no_unknown_question")
+  }
+
+  study.phase = :open
+  @studies.put(study_id, study)
+  study.summary(study_id, tx.user_id)
+}
+
+fn Study.check_is_draft(self) {
+  if @phase != :draft {
+    fail error.conflict("The round has already opened.", code: "locked")
+  }
+}
+
+fn Study.check_has_opened(self) {
+  if @phase == :draft {
+    fail error.conflict("The round hasn't opened yet.", code: "not_open")
+  }
+}
+
 fn Study.check_not_closed(self) {
   if @phase == :closed { fail error.conflict("The study has closed.", code: "closed") }
 }

@@ -11,6 +11,7 @@ import server/members
 import server/saved_state
 import ./accounts
 import ./experts
+import ./questions
 import ./state { database }
 import ./studies
 
@@ -18,6 +19,7 @@ fn add_routes(edit router: http.Router<Text>) {
   accounts.add_routes(edit router)
   studies.add_routes(edit router)
   experts.add_routes(edit router)
+  questions.add_routes(edit router)
   router.health("/healthz", () => true)
 }
 

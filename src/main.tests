@@ -2,7 +2,7 @@
 import server/access_test { Customer }
 import server/request_search
 import server/scenarios
-import ./scenes { create_study, invite, sign_up, with_server }
+import ./scenes { ask, create_study, invite, sign_up, with_server }
 
 // The next two tests find each route by themselves, starting from the requests that this sends.
 fn set_up_customer(name: Str) -> Customer {
@@ -10,6 +10,8 @@ fn set_up_customer(name: Str) -> Customer {
   study = create_study(coordinator, "{name}'s study")
   _ = invite(coordinator, study, expert)
   spare_id = invite(coordinator, study, spare)
+  _ = ask(coordinator, study, "{name}'s test", 11.25)
+  _ = ask(coordinator, study, "{name}'s unknown")
 
   Customer {
     people: [coordinator, expert],

@@ -6,6 +6,7 @@ import ./scoring { Score, Test, score_experts }
 
 // What a question asks about. It's a test if the answer is known, and otherwise an unknown.
 pub data Quantity { scale: Scale, answer: Value? }
+  where if answer is some(known) { scale.allows(known) }
 
 // One expert's ranges, in the order of the questions.
 pub type Sheet = List<Range>

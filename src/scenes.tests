@@ -21,3 +21,38 @@ pub fn create_study(coordinator: TestClient, title: Str = "Jakarta") -> Text {
 pub fn invite(coordinator: TestClient, study: Str, expert: TestClient) -> Text {
   coordinator.post("{study}/experts", json.object().put("name", expert.name).finish()).text_at("id")
 }
+
+// A question with an answer is a test. Returns its id.
+pub fn ask(coordinator: TestClient, study: Str, text: Str, answer: F64? = none) -> Text {
+  body = json.encode(NewQuestion { text, answer })
+  coordinator.post("{study}/questions", body).text_at("id")
+}
+
+data NewQuestion is json.Json { text: Text, answer: F64? }
+
+// Ann coordinates, and has invited Bo and Cy. The test is the first question.
+pub data Scene {
+  ann: TestClient,
+  bo: TestClient,
+  cy: TestClient,
+  bo_id: Text,
+  study: Text,
+  test_id: Text,
+  unknown_id: Text,
+}
+
+pub fn draft_study() -> Scene {
+  (ann, bo, cy) = (sign_up("ann"), sign_up("bo"), sign_up("cy"))
+  study = create_study(ann)
+  bo_id = invite(ann, study, bo)
+  _ = invite(ann, study, cy)
+  test_id = ask(ann, study, "How far did Pluit sink in 2010?", 11.25)
+  unknown_id = ask(ann, study, "How far will it sink by 2050?")
+  Scene { ann, bo, cy, bo_id, study, test_id, unknown_id }
+}
+
+pub fn open_study() -> Scene {
+  scene = draft_study()
+  expect scene.ann.post("{scene.study}/open", "").text_at("phase") == "open"
+  scene
+}

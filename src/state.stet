@@ -6,12 +6,21 @@ import error
 import json { Json }
 import server/saved_state { Tx }
 import server/store
+import ./panel { Quantity }
 
 const max_studies = 1_000  // for each coordinator
 const max_experts = 50     // in each study
+const max_questions = 200  // in each study. With many more, a calibration score could round to 0.
 
 pub type Title = Text
   where not it.is_blank() and it.char_count() <= 200, "must have 1 to 200 characters"
+
+pub type Wording = Text
+  where not it.is_blank() and it.char_count() <= 2_000, "must have 1 to 2,000 characters"
+
+pub type Unit = Text where it.char_count() <= 50, "can have up to 50 characters"
+
+pub data Question { text: Wording, unit: Unit, quantity: Quantity }
 
 pub type Phase = draft | open | closed
 
@@ -36,7 +45,11 @@ StudyIndexes is store.Indexes<Text, Study> {
   }
 }
 
-pub type State { studies: store.Table<Text, Study, store.InMemory, StudyIndexes> = store.Table() }
+pub type State {
+  studies: store.Table<Text, Study, store.InMemory, StudyIndexes> = store.Table(),
+  questions: store.Table<(Text, Text), Question> = store.Table(),  // by study and id
+}
+
 pub State is store.Tables
 
 pub const database = saved_state.Database<State>.new()
@@ -46,11 +59,39 @@ pub State is saved_state.Stored {
 
   // This runs after every change, whichever route made it. If a rule is broken, nothing is saved.
   fn rules(before: State, after: State, edit tx: Tx) {
-    State { studies } = after  // A new table won't compile until it's listed here.
+    State { studies, questions } = after  // A new table won't compile until it's listed here.
 
     by_coordinator = studies.all_old_rows(before.studies, study => study.coordinator == tx.user_id)
       and studies.all_new_values(before.studies, study => study.coordinator, id => id == tx.user_id)
     kept_by_coordinator = tx.keeps_rule("only its coordinator changes a study", by_coordinator)
     proved require kept_by_coordinator
+
+    in_order = studies.all_changes(before.studies, (_, old_study, new_study) => {
+      is_step(old_study?.phase, new_study?.phase)
+    })
+
+    kept_in_order = tx.keeps_rule("a study only moves forward, until it's closed", in_order)
+    proved require kept_in_order
+
+    are_locked = questions.all_changes(before.questions, ((study_id, _), _, _) => {
+      before.studies.get(study_id) is some(study)
+        and study.phase == :draft
+        and study.coordinator == tx.user_id
+        and after.phase_of(study_id) == :draft
+    })
+
+    kept_are_locked =
+      tx.keeps_rule("questions and answers are locked once the round opens", are_locked)
+    proved require kept_are_locked
   }
 }
+
+// Whether a change to a study's row may take it from one phase to the other. None means no row.
+table is_step(from: Phase?, to: Phase?) -> Bool {
+  none         | some(:draft)                 => true
+  some(:draft) | some(:draft) or some(:open)  => true
+  some(:open)  | some(:open) or some(:closed) => true
+  _            | _                            => false
+}
+
+fn State.phase_of(self, study_id: Str) -> Phase? { @studies.get(study_id)?.phase }

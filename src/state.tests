@@ -1,10 +1,15 @@
 // These tests break each rule in `State.rules` on purpose. The routes never do, so nothing else
 // would notice if a rule were weakened or removed.
 
+fn test_question(answer: F64) -> Question {
+  Question { text: "How far?", unit: "cm", quantity: Quantity { scale: :linear, answer } }
+}
+
 // Ann coordinates the study "s".
 fn state_in(phase: Phase) -> State {
   var state = State {}
   state.studies.insert("s", Study { title: "Jakarta", coordinator: "ann", phase })
+  state.questions.insert(("s", "q"), test_question(11.0))
   state
 }
 
@@ -24,6 +29,37 @@ test "only its coordinator changes a study" {
   expect not is_allowed("bo", :draft, state => state.edit_study(study => study.title = "Semarang"))
   expect not is_allowed("bo", :draft, state => state.edit_study(study => study.coordinator = "bo"))
   expect not is_allowed("bo", :draft, state => state.studies.remove("s"))
+}
+
+test "a study only moves forward, and a closed one never changes" {
+  (from, to) = (each(Phase.all), each(Phase.all))
+  is_forward = from != :closed and 0 <= Int(to) - Int(from) <= 1
+  expect is_allowed("ann", from, state => state.edit_study(study => {
+    study.phase = to
+    study.title = "Semarang"
+  })) == is_forward
+}
+
+test "only a draft's questions change, and only by its coordinator" {
+  (user_id, phase) = (each("ann", "bo"), each(Phase.all))
+  may = user_id == "ann" and phase == :draft
+  id = each("q", "new")
+  expect is_allowed(user_id, phase, state => state.questions.put(("s", id), test_question(5.0)))
+    == may
+  expect is_allowed(user_id, phase, state => state.questions.remove(("s", "q"))) == may
+}
+
+test "an answer can't change as the round opens" {
+  expect not is_allowed("ann", :draft, state => {
+    state.questions.put(("s", "q"), test_question(5.0))
+    state.edit_study(study => study.phase = :open)
+  })
+}
+
+test "a study has at most 200 questions" {
+  var state = state_in(:draft), tx = saved_state.fake_tx("ann", Moment.epoch())
+  for _ in 1..200 { _ = state.add_question(edit tx, "s", test_question(1.0)) }
+  expect state.add_question(edit tx, "s", test_question(1.0)) fails error.Error { status: 409, .. }
 }
 
 test "a member coordinates at most 1,000 studies" {

@@ -8,6 +8,7 @@ pub fn add_routes(edit router: http.Router<Text>) {
   router.write("POST /studies", create)
   router.read("GET /studies", list)
   router.read("GET /studies/:study_id", show)
+  router.write("POST /studies/:study_id/open", open)
 }
 
 data NewStudy is Json { title: Title }
@@ -35,4 +36,8 @@ fn list(caller: SignedIn<Text>, request: Request, wanted: Wanted) -> Studies {
 
 fn show(caller: SignedIn<Text>, request: Request, study_id: Str) -> Summary {
   database.read(request, state => state.summary(caller, study_id))
+}
+
+fn open(caller: SignedIn<Text>, request: Request, study_id: Str) -> Response {
+  database.write(request, caller, (state, tx) => http.json_of(200, state.open_round(tx, study_id)))
 }
