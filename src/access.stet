@@ -52,11 +52,13 @@ pub fn State.summaries(
   rows.page(cursor, limit, (id, study) => study.summary(id, caller.id))
 }
 
-pub data Expert { id: Text, name: Text }
+pub data Expert { id: Text, name: Text, has_submitted: Bool }
 pub Expert is Json
 
 pub fn State.experts(self, caller: SignedIn<Text>, study_id: Str) -> List<Expert> {
-  @coordinated_by(caller.id, study_id).experts.map((id, name) => Expert { id, name })
+  @coordinated_by(caller.id, study_id).experts.map((id, name) => {
+    Expert { id, name, has_submitted: @sheets.has((study_id, id)) }
+  })
 }
 
 // ## Questions
@@ -84,4 +86,32 @@ fn State.questions_of(self, study_id: Str) -> List<(Text, Question)> {
 
 fn State.quantities_of(self, study_id: Str) -> List<Quantity> {
   @questions.all().under(study_id).values().map(question => question.quantity)
+}
+
+// ## Ranges
+
+// Returns one expert's ranges, by question id.
+pub fn State.ranges(
+  self,
+  caller: SignedIn<Text>,
+  study_id: Str,
+  expert_id: Str,
+) -> Map<Text, Range> {
+  // They're sealed from everyone else until closing, and from the other experts for good.
+  claim if succeeds and expert_id != caller.id {
+    @studies.row(study_id) is some(study)
+      and study.phase == :closed
+      and study.coordinator == caller.id
+  }
+
+  if expert_id == caller.id {
+    _ = @study_for(caller.id, study_id)
+  } else {
+    @coordinated_by(caller.id, study_id).check_is_closed()
+  }
+
+  sheet = error.found(@sheets.get((study_id, expert_id)))
+  var ranges = Map<Text, Range>()
+  for at, (_, id) in @questions.all().under(study_id).keys() { ranges[id] = sheet[at] }
+  ranges
 }

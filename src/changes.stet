@@ -36,13 +36,18 @@ pub fn State.invite(edit self, tx: Tx, study_id: Str, name: Str) -> Expert {
 
   study.experts[member.id] = member.name
   @studies.put(study_id, study)
-  Expert { id: member.id, name: member.name }
+  Expert { id: member.id, name: member.name, has_submitted: false }
 }
 
 pub fn State.uninvite(edit self, tx: Tx, study_id: Str, expert_id: Str) {
   var study = @coordinated_by(tx.user_id, study_id)
   study.check_not_closed()
   if not study.experts.has(expert_id) { fail error.not_found() }
+
+  // Otherwise a coordinator could drop someone whose view they had heard and didn't like.
+  if @sheets.has((study_id, expert_id)) {
+    fail error.conflict("That expert has already given their ranges.", code: "has_submitted")
+  }
 
   study.experts.retain((id, _) => id != expert_id)
   @studies.put(study_id, study)
@@ -72,6 +77,53 @@ pub fn State.remove_question(edit self, tx: Tx, study_id: Str, id: Str) {
   @coordinated_by(tx.user_id, study_id).check_is_draft()
   if not @questions.has((study_id, id)) { fail error.not_found() }
   @questions.remove((study_id, id))
+}
+
+// ## Ranges
+
+// Replaces whatever the expert had given before. `ranges` is by question id.
+pub fn State.submit(edit self, tx: Tx, study_id: Str, ranges: Map<Text, Range>) {
+  study = @study_for(tx.user_id, study_id)
+  if not study.experts.has(tx.user_id) {
+    fail error.forbidden("Only an expert can do that.", code: "not_expert")
+  }
+
+  study.check_has_opened()
+  study.check_not_closed()
+  @sheets.put((study_id, tx.user_id), sheet_for(@questions_of(study_id), ranges))
+}
+
+fn sheet_for(questions: [(Text, Question)], ranges: Map<Text, Range>) -> Sheet {
+  claim if succeeds { result.size == questions.size }
+  claim if succeeds {
+    every at, entry in questions {
+      ranges.get(entry.0) is some(range)
+        and identical(range, result[at])
+        and entry.1.quantity.scale.allows(range.low)
+    }
+  }
+
+  var sheet: Sheet = []
+  for (id, question) in questions {
+    range = ranges.get(id) else fail bad_range(id, "is needed")
+    if not question.quantity.scale.allows(range.low) {
+      fail bad_range(id, "must be above 0 on a log scale")
+    }
+
+    sheet.push(range)
+  }
+
+  for id, _ in ranges {
+    if not questions.any(entry => entry.0 == id) {
+      fail bad_range(id, "isn't a question of this study")
+    }
+  }
+
+  sheet
+}
+
+fn bad_range(question_id: Str, take reason: error.Sentence) -> error.Error {
+  error.with_field(error.bad_request(reason), "ranges.{question_id}")
 }
 
 // ## Phases
@@ -109,4 +161,10 @@ fn Study.check_has_opened(self) {
 
 fn Study.check_not_closed(self) {
   if @phase == :closed { fail error.conflict("The study has closed.", code: "closed") }
+}
+
+fn Study.check_is_closed(self) {
+  if @phase != :closed {
+    fail error.conflict("That's sealed until the study closes.", code: "sealed")
+  }
 }

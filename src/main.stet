@@ -10,6 +10,7 @@ import server/http
 import server/members
 import server/saved_state
 import ./accounts
+import ./estimates
 import ./experts
 import ./questions
 import ./state { database }
@@ -20,6 +21,7 @@ fn add_routes(edit router: http.Router<Text>) {
   studies.add_routes(edit router)
   experts.add_routes(edit router)
   questions.add_routes(edit router)
+  estimates.add_routes(edit router)
   router.health("/healthz", () => true)
 }
 

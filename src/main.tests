@@ -1,8 +1,17 @@
 // These tests run the real server on a simulated network, disk and clock.
 import server/access_test { Customer }
 import server/request_search
-import server/scenarios
-import ./scenes { ask, create_study, invite, sign_up, with_server }
+import server/scenarios { TestClient }
+import server/two_worlds
+import ./scenes {
+  Scene, ask, bo_ranges, create_study, cy_ranges, draft_study, estimate, invite, open_study,
+  sign_up, with_server,
+}
+
+fn add_questions(coordinator: TestClient, study: Str) {
+  _ = ask(coordinator, study, "{coordinator.name}'s test", 11.25)
+  _ = ask(coordinator, study, "{coordinator.name}'s unknown")
+}
 
 // The next two tests find each route by themselves, starting from the requests that this sends.
 fn set_up_customer(name: Str) -> Customer {
@@ -10,8 +19,13 @@ fn set_up_customer(name: Str) -> Customer {
   study = create_study(coordinator, "{name}'s study")
   _ = invite(coordinator, study, expert)
   spare_id = invite(coordinator, study, spare)
-  _ = ask(coordinator, study, "{name}'s test", 11.25)
-  _ = ask(coordinator, study, "{name}'s unknown")
+  add_questions(coordinator, study)
+
+  running = create_study(coordinator, "{name}'s open study")
+  _ = invite(coordinator, running, expert)
+  add_questions(coordinator, running)
+  expect coordinator.post("{running}/open", "").status() == 200
+  expect estimate(expert, running, bo_ranges).status() == 200
 
   Customer {
     people: [coordinator, expert],
@@ -31,4 +45,34 @@ test "each route keeps one study's people out of another's" with scenarios {
 // This fails if a generated request breaks a rule in state.stet, causes a panic or gets a 500.
 test "no sequence of requests breaks a rule" (seed: request_search.Seed) with scenarios {
   request_search.run(with_server, seed, set_up_customer)
+}
+
+// Each of these runs in two worlds that differ only in a secret. Then the outsiders try every
+// route, and the test fails if they're sent anything different.
+test "nobody can tell what an expert said while the round is open" with scenarios {
+  two_worlds.run(with_server, worlds => {
+    Scene { ann, bo, cy, study, .. } = open_study()
+    _ = worlds.secretly_either(
+      owner: bo,
+      outsiders: [ann, cy],
+      () => estimate(bo, study, bo_ranges),
+      () => estimate(bo, study, cy_ranges),
+    )
+  })
+}
+
+test "an expert can't tell which questions are tests while the round is open" with scenarios {
+  two_worlds.run(with_server, worlds => {
+    Scene { ann, bo, study, .. } = draft_study()
+    path = "{study}/questions/{ask(ann, study, "How deep?")}"
+    _ = worlds.secretly_either(
+      owner: ann,
+      outsiders: [bo],
+      () => ann.put(path, `{"text":"How deep?","answer":7}`),
+      () => ann.put(path, `{"text":"How deep?"}`),
+    )
+
+    expect ann.post("{study}/open", "").status() == 200
+    expect estimate(bo, study, [(1.0, 2.0, 3.0); 3]).status() == 200
+  })
 }

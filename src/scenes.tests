@@ -2,6 +2,7 @@
 import json
 import server/scenarios { Reply, TestClient, anonymous, as_user }
 import ./main
+import ./ranges { Range }
 
 pub fn with_server(scene: fn()) { scenarios.run(main.main, scene) }
 
@@ -56,3 +57,23 @@ pub fn open_study() -> Scene {
   expect scene.ann.post("{scene.study}/open", "").text_at("phase") == "open"
   scene
 }
+
+// Gives a range for each of the study's questions, in order.
+pub fn estimate(expert: TestClient, study: Str, rows: [(F64, F64, F64)]) -> Reply {
+  expert.put("{study}/estimates", estimates_body(expert, study, rows))
+}
+
+data Estimates is json.Json { ranges: Map<Text, Range> }
+
+pub fn estimates_body(reader: TestClient, study: Str, rows: [(F64, F64, F64)]) -> Text {
+  listed = reader.get("{study}/questions")
+  var ranges = Map<Text, Range>()
+  for at, (low, middle, high) in rows {
+    ranges[listed.text_at("questions.{at}.id")] = Range { low, middle, high }
+  }
+
+  json.encode(Estimates { ranges })
+}
+
+pub const bo_ranges = [(5.0, 10.0, 15.0), (20.0, 40.0, 70.0)]
+pub const cy_ranges = [(1.0, 2.0, 3.0), (90.0, 95.0, 100.0)]

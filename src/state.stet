@@ -6,7 +6,8 @@ import error
 import json { Json }
 import server/saved_state { Tx }
 import server/store
-import ./panel { Quantity }
+import ./panel { Quantity, Sheet }
+import ./ranges { Range }
 
 const max_studies = 1_000  // for each coordinator
 const max_experts = 50     // in each study
@@ -48,6 +49,7 @@ StudyIndexes is store.Indexes<Text, Study> {
 pub type State {
   studies: store.Table<Text, Study, store.InMemory, StudyIndexes> = store.Table(),
   questions: store.Table<(Text, Text), Question> = store.Table(),  // by study and id
+  sheets: store.Table<(Text, Text), Sheet> = store.Table(),        // by study and expert
 }
 
 pub State is store.Tables
@@ -59,7 +61,8 @@ pub State is saved_state.Stored {
 
   // This runs after every change, whichever route made it. If a rule is broken, nothing is saved.
   fn rules(before: State, after: State, edit tx: Tx) {
-    State { studies, questions } = after  // A new table won't compile until it's listed here.
+    // A new table won't compile until it's listed here.
+    State { studies, questions, sheets } = after
 
     by_coordinator = studies.all_old_rows(before.studies, study => study.coordinator == tx.user_id)
       and studies.all_new_values(before.studies, study => study.coordinator, id => id == tx.user_id)
@@ -83,6 +86,17 @@ pub State is saved_state.Stored {
     kept_are_locked =
       tx.keeps_rule("questions and answers are locked once the round opens", are_locked)
     proved require kept_are_locked
+
+    are_own = sheets.all_changes(before.sheets, ((study_id, expert_id), _, _) => {
+      expert_id == tx.user_id
+        and before.studies.get(study_id) is some(study)
+        and study.phase == :open
+        and study.experts.has(expert_id)
+    })
+
+    kept_are_own =
+      tx.keeps_rule("only an expert gives their ranges, and only in an open round", are_own)
+    proved require kept_are_own
   }
 }
 

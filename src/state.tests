@@ -5,10 +5,11 @@ fn test_question(answer: F64) -> Question {
   Question { text: "How far?", unit: "cm", quantity: Quantity { scale: :linear, answer } }
 }
 
-// Ann coordinates the study "s".
+// Ann coordinates the study "s", whose experts are Bo and Cy.
 fn state_in(phase: Phase) -> State {
   var state = State {}
-  state.studies.insert("s", Study { title: "Jakarta", coordinator: "ann", phase })
+  experts = Map.of_pairs<Text, Text>([("bo", "Bo"), ("cy", "Cy")])
+  state.studies.insert("s", Study { title: "Jakarta", coordinator: "ann", phase, experts })
   state.questions.insert(("s", "q"), test_question(11.0))
   state
 }
@@ -27,7 +28,7 @@ fn State.edit_study(edit self, make_edit: fn(edit Study)) { expect @studies.upda
 test "only its coordinator changes a study" {
   expect is_allowed("ann", :draft, state => state.edit_study(study => study.title = "Semarang"))
   expect not is_allowed("bo", :draft, state => state.edit_study(study => study.title = "Semarang"))
-  expect not is_allowed("bo", :draft, state => state.edit_study(study => study.coordinator = "bo"))
+  expect not is_allowed("di", :draft, state => state.edit_study(study => study.coordinator = "di"))
   expect not is_allowed("bo", :draft, state => state.studies.remove("s"))
 }
 
@@ -54,6 +55,14 @@ test "an answer can't change as the round opens" {
     state.questions.put(("s", "q"), test_question(5.0))
     state.edit_study(study => study.phase = :open)
   })
+}
+
+test "only an expert gives their ranges, and only in an open round" {
+  (user_id, owner) = (each("ann", "bo", "cy", "di"), each("ann", "bo", "di"))
+  phase = each(Phase.all)
+  sheet: Sheet = [Range { low: 1.0, middle: 2.0, high: 3.0 }]
+  expect is_allowed(user_id, phase, state => state.sheets.put(("s", owner), sheet))
+    == (user_id == "bo" and owner == "bo" and phase == :open)
 }
 
 test "a study has at most 200 questions" {
