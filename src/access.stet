@@ -2,6 +2,7 @@
 part of state
 
 import server/http { SignedIn }
+import ./reports { Person, Record, Results }
 
 // To anyone who isn't part of it, a study doesn't exist.
 fn State.study_for(self, user_id: Str, study_id: Str) -> Study {
@@ -114,4 +115,35 @@ pub fn State.ranges(
   var ranges = Map<Text, Range>()
   for at, (_, id) in @questions.all().under(study_id).keys() { ranges[id] = sheet[at] }
   ranges
+}
+
+// ## Results
+
+pub fn State.results(self, caller: SignedIn<Text>, study_id: Str) -> Results {
+  claim if succeeds { @studies.row(study_id)?.phase == :closed }
+
+  // An expert sees no score but their own.
+  claim if succeeds and @studies.row(study_id)?.coordinator != caller.id {
+    every scored in result.scores { scored.expert.id == caller.id }
+  }
+
+  study = @study_for(caller.id, study_id)
+  var results = @unseal(study_id, study).results()
+  if study.coordinator != caller.id {
+    results.scores.retain(scored => scored.expert.id == caller.id)
+  }
+
+  results
+}
+
+fn State.unseal(self, study_id: Str, study: Study) -> Record {
+  study.check_is_closed()
+
+  var record = Record { questions: @questions_of(study_id), experts: [], sheets: [] }
+  for id, name in study.experts {
+    record.sheets.push(@sheets.get((study_id, id)) else continue)
+    record.experts.push(Person { id, name })
+  }
+
+  record
 }

@@ -147,6 +147,22 @@ pub fn State.open_round(edit self, tx: Tx, study_id: Str) -> Summary {
   study.summary(study_id, tx.user_id)
 }
 
+// This is final. Experts who haven't given their ranges are left out of the results.
+pub fn State.close_round(edit self, tx: Tx, study_id: Str) -> Summary {
+  var study = @coordinated_by(tx.user_id, study_id)
+  study.check_has_opened()
+  study.check_not_closed()
+
+  // With only one, removing them would leave no result to compare.
+  if @sheets.count_under(study_id) < 2 {
+    fail error.conflict("At least two experts have to give their ranges.", code: "too_few_experts")
+  }
+
+  study.phase = :closed
+  @studies.put(study_id, study)
+  study.summary(study_id, tx.user_id)
+}
+
 fn Study.check_is_draft(self) {
   if @phase != :draft {
     fail error.conflict("The round has already opened.", code: "locked")

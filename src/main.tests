@@ -21,11 +21,22 @@ fn set_up_customer(name: Str) -> Customer {
   spare_id = invite(coordinator, study, spare)
   add_questions(coordinator, study)
 
-  running = create_study(coordinator, "{name}'s open study")
-  _ = invite(coordinator, running, expert)
-  add_questions(coordinator, running)
-  expect coordinator.post("{running}/open", "").status() == 200
-  expect estimate(expert, running, bo_ranges).status() == 200
+  // There's a study in each phase, so that every route has one that it works on.
+  other = sign_up("{name}3")
+  for phase in ["open", "closed"] {
+    running = create_study(coordinator, "{name}'s {phase} study")
+    add_questions(coordinator, running)
+    expect coordinator.post("{running}/open", "").status() == 200
+    for member in [expert, other] {
+      id = invite(coordinator, running, member)
+      expect estimate(member, running, bo_ranges).status() == 200
+      expect member.get("{running}/experts/{id}/estimates").status() == 200
+    }
+
+    if phase == "closed" {
+      expect coordinator.post("{running}/close", "").status() == 200
+    }
+  }
 
   Customer {
     people: [coordinator, expert],

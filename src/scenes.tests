@@ -77,3 +77,17 @@ pub fn estimates_body(reader: TestClient, study: Str, rows: [(F64, F64, F64)]) -
 
 pub const bo_ranges = [(5.0, 10.0, 15.0), (20.0, 40.0, 70.0)]
 pub const cy_ranges = [(1.0, 2.0, 3.0), (90.0, 95.0, 100.0)]
+
+// The round is still open, and both experts have given their ranges.
+pub fn answered_study() -> Scene {
+  scene = open_study()
+  expect estimate(scene.bo, scene.study, bo_ranges).status() == 200
+  expect estimate(scene.cy, scene.study, cy_ranges).status() == 200
+  scene
+}
+
+pub fn closed_study() -> Scene {
+  scene = answered_study()
+  expect scene.ann.post("{scene.study}/close", "").text_at("phase") == "closed"
+  scene
+}

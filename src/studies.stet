@@ -2,6 +2,7 @@
 import json { Json }
 import server/http { Created, Reply, Request, Response, SignedIn }
 import server/verbs { Verbs }
+import ./reports { Results }
 import ./state { database, Summary, Title }
 
 pub fn add_routes(edit router: http.Router<Text>) {
@@ -9,6 +10,8 @@ pub fn add_routes(edit router: http.Router<Text>) {
   router.read("GET /studies", list)
   router.read("GET /studies/:study_id", show)
   router.write("POST /studies/:study_id/open", open)
+  router.write("POST /studies/:study_id/close", close)
+  router.read("GET /studies/:study_id/results", results)
 }
 
 data NewStudy is Json { title: Title }
@@ -40,4 +43,12 @@ fn show(caller: SignedIn<Text>, request: Request, study_id: Str) -> Summary {
 
 fn open(caller: SignedIn<Text>, request: Request, study_id: Str) -> Response {
   database.write(request, caller, (state, tx) => http.json_of(200, state.open_round(tx, study_id)))
+}
+
+fn close(caller: SignedIn<Text>, request: Request, study_id: Str) -> Response {
+  database.write(request, caller, (state, tx) => http.json_of(200, state.close_round(tx, study_id)))
+}
+
+fn results(caller: SignedIn<Text>, request: Request, study_id: Str) -> Results {
+  database.read(request, state => state.results(caller, study_id))
 }
