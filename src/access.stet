@@ -2,7 +2,7 @@
 part of state
 
 import server/http { SignedIn }
-import ./reports { Person, Record, Results }
+import ./reports { Person, Record, Removal, Results }
 
 // To anyone who isn't part of it, a study doesn't exist.
 fn State.study_for(self, user_id: Str, study_id: Str) -> Study {
@@ -134,6 +134,17 @@ pub fn State.results(self, caller: SignedIn<Text>, study_id: Str) -> Results {
   }
 
   results
+}
+
+pub fn State.removals(self, caller: SignedIn<Text>, study_id: Str) -> List<Removal> {
+  // These can give away an expert's ranges. With two experts, each removal leaves the other's.
+  claim if succeeds {
+    @studies.row(study_id) is some(study)
+      and study.phase == :closed
+      and study.coordinator == caller.id
+  }
+
+  @unseal(study_id, @coordinated_by(caller.id, study_id)).removals()
 }
 
 fn State.unseal(self, study_id: Str, study: Study) -> Record {

@@ -2,7 +2,7 @@
 // rows that can no longer change.
 import format
 import json { Json }
-import ./panel { Outcome, Quantity, Sheet, combine }
+import ./panel { Outcome, Quantity, Sheet, combine, combine_without }
 import ./pooling { Pooled }
 import ./scoring { Score }
 import ./state { Question }
@@ -30,6 +30,42 @@ pub fn Record.results(self) -> Results {
   }
 
   Results { scores: named_scores(@experts, outcome), estimates }
+}
+
+// A pooled value without the expert, minus the same value with them.
+pub data Shift is Json { low: F64, middle: F64, high: F64 }
+
+pub data ShiftedEstimate is Json { question: Text, pooled: Pooled, shift: Shift }
+
+pub data Removal is Json {
+  without: Person,
+  scores: List<ExpertScore>,
+  estimates: List<ShiftedEstimate>,
+}
+
+// What the results would have been without each expert in turn.
+pub fn Record.removals(self) -> List<Removal> {
+  quantities = @quantities()
+  whole = combine(quantities, @sheets)
+  List.filled_by(@experts.size, removed => {
+    outcome = combine_without(quantities, @sheets, removed)
+
+    var estimates = List<ShiftedEstimate>()
+    for at, (id, _) in @questions {
+      (some(from), some(to)) = (whole.pooled[at], outcome.pooled[at]) else continue
+      shift = Shift {
+        low: to.low - from.low,
+        middle: to.middle - from.middle,
+        high: to.high - from.high,
+      }
+
+      estimates.push(ShiftedEstimate { question: id, pooled: to, shift })
+    }
+
+    var others = copy @experts
+    without = others.remove(removed)
+    Removal { without, scores: named_scores(others, outcome), estimates }
+  })
 }
 
 fn named_scores(experts: [Person], outcome: Outcome) -> List<ExpertScore> {

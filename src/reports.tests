@@ -104,3 +104,57 @@ test "ranges that arrive as the round closes are either counted or refused" with
     expect is_near(ann.get("{study}/results"), "scores.0.weight", expected)
   })
 }
+
+test "a shift is how far each pooled value moves without the expert" with scenarios {
+  with_server(() => {
+    Scene { ann, study, unknown_id, .. } = closed_study()
+    shifts = ann.get("{study}/shifts")
+    expect shifts.int_at("shifts.size") == 2 and shifts.text_at("shifts.0.without.name") == "bo"
+    expect shifts.text_at("shifts.0.estimates.0.question") == unknown_id
+    expect shifts.json_at("shifts.0.estimates.0.pooled") == `{"low":90,"middle":95,"high":100}`
+    expect is_near(shifts, "shifts.0.estimates.0.shift.low", 90.0 - 22.1439958477)
+    expect is_near(shifts, "shifts.1.estimates.0.shift.middle", 40.0 - 90.2249330574)
+    expect is_near(shifts, "shifts.1.estimates.0.shift.high", 70.0 - 99.6096675524)
+  })
+}
+
+test "the result without an expert is that of a study in which they gave nothing" with scenarios {
+  with_server(() => {
+    Scene { ann, bo, cy, .. } = draft_study()
+    experts = [bo, cy, sign_up("di")]
+    rows = [bo_ranges, cy_ranges, [(-50.0, 12.0, 80.0), (0.0, 50.0, 300.0)]]
+
+    // In each of the first three studies, one expert gives nothing. In the last, they all answer.
+    studies = List.filled_by(4, absent => {
+      study = create_study(ann)
+      _ = ask(ann, study, "How far did Pluit sink in 2010?", 11.25)
+      _ = ask(ann, study, "How far will it sink by 2050?")
+      _ = ann.post("{study}/open", "")
+      for at, expert in experts {
+        _ = invite(ann, study, expert)
+        if at != absent { _ = estimate(expert, study, rows[at]) }
+      }
+
+      expect ann.post("{study}/close", "").status() == 200
+      study
+    })
+
+    shifts = ann.get("{studies[3]}/shifts")
+    for at, expert in experts {
+      results = ann.get("{studies[at]}/results")
+      expect shifts.text_at("shifts.{at}.without.name") == expert.name
+      for part in ["scores", "estimates.0.pooled"] {
+        expect shifts.json_at("shifts.{at}.{part}") == results.json_at(part)
+      }
+    }
+  })
+}
+
+test "only the coordinator sees the shifts, and only after closing" with scenarios {
+  with_server(() => {
+    Scene { ann, bo, study, .. } = answered_study()
+    expect refusal(ann.get("{study}/shifts")) == "409 sealed"
+    _ = ann.post("{study}/close", "")
+    expect refusal(bo.get("{study}/shifts")) == "403 not_coordinator"
+  })
+}

@@ -2,7 +2,7 @@
 import json { Json }
 import server/http { Created, Reply, Request, Response, SignedIn }
 import server/verbs { Verbs }
-import ./reports { Results }
+import ./reports { Removal, Results }
 import ./state { database, Summary, Title }
 
 pub fn add_routes(edit router: http.Router<Text>) {
@@ -12,6 +12,7 @@ pub fn add_routes(edit router: http.Router<Text>) {
   router.write("POST /studies/:study_id/open", open)
   router.write("POST /studies/:study_id/close", close)
   router.read("GET /studies/:study_id/results", results)
+  router.read("GET /studies/:study_id/shifts", shifts)
 }
 
 data NewStudy is Json { title: Title }
@@ -51,4 +52,10 @@ fn close(caller: SignedIn<Text>, request: Request, study_id: Str) -> Response {
 
 fn results(caller: SignedIn<Text>, request: Request, study_id: Str) -> Results {
   database.read(request, state => state.results(caller, study_id))
+}
+
+data Shifts is Json { shifts: List<Removal> }
+
+fn shifts(caller: SignedIn<Text>, request: Request, study_id: Str) -> Shifts {
+  database.read(request, state => Shifts { shifts: state.removals(caller, study_id) })
 }
