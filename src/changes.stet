@@ -13,6 +13,15 @@ pub fn State.add_study(edit self, edit tx: Tx, title: Title) -> Summary {
   study.summary(id, tx.user_id)
 }
 
+// A closed study is a record that others rely on, so it stays.
+pub fn State.remove_study(edit self, tx: Tx, study_id: Str) {
+  State { studies: _, questions: _, sheets: _ } = self  // A new table has to be listed here.
+  @coordinated_by(tx.user_id, study_id).check_not_closed()
+  @studies.remove(study_id)
+  _ = @questions.remove_range(:under(study_id))
+  _ = @sheets.remove_range(:under(study_id))
+}
+
 // ## Experts
 
 pub fn State.invite(edit self, tx: Tx, study_id: Str, name: Str) -> Expert {

@@ -84,6 +84,7 @@ test "a closed study refuses changes" with scenarios {
     expect refusal(ann.delete("{study}/experts/{bo_id}")) == "409 closed"
     expect refusal(ann.post("{study}/close", "")) == "409 closed"
     expect refusal(ann.post("{study}/open", "")) == "409 locked"
+    expect refusal(ann.delete(study)) == "409 closed"
   })
 }
 

@@ -76,10 +76,12 @@ pub State is saved_state.Stored {
     kept_in_order = tx.keeps_rule("a study only moves forward, until it's closed", in_order)
     proved require kept_in_order
 
-    are_locked = questions.all_changes(before.questions, ((study_id, _), _, _) => {
-      before.studies.get(study_id) is some(study)
+    // A row may also go with its study, and the first two rules say when that may.
+    are_locked = questions.all_changes(before.questions, ((study_id, _), _, question) => {
+      study = before.studies.get(study_id) else return false
+      if not studies.has(study_id) { return question is none }
+      study.coordinator == tx.user_id
         and study.phase == :draft
-        and study.coordinator == tx.user_id
         and after.phase_of(study_id) == :draft
     })
 
@@ -87,11 +89,10 @@ pub State is saved_state.Stored {
       tx.keeps_rule("questions and answers are locked once the round opens", are_locked)
     proved require kept_are_locked
 
-    are_own = sheets.all_changes(before.sheets, ((study_id, expert_id), _, _) => {
-      expert_id == tx.user_id
-        and before.studies.get(study_id) is some(study)
-        and study.phase == :open
-        and study.experts.has(expert_id)
+    are_own = sheets.all_changes(before.sheets, ((study_id, expert_id), _, sheet) => {
+      study = before.studies.get(study_id) else return false
+      if not studies.has(study_id) { return sheet is none }
+      expert_id == tx.user_id and study.experts.has(expert_id) and study.phase == :open
     })
 
     kept_are_own =
@@ -102,10 +103,10 @@ pub State is saved_state.Stored {
 
 // Whether a change to a study's row may take it from one phase to the other. None means no row.
 table is_step(from: Phase?, to: Phase?) -> Bool {
-  none         | some(:draft)                 => true
-  some(:draft) | some(:draft) or some(:open)  => true
-  some(:open)  | some(:open) or some(:closed) => true
-  _            | _                            => false
+  none         | some(:draft)                         => true
+  some(:draft) | some(:draft) or some(:open) or none  => true
+  some(:open)  | some(:open) or some(:closed) or none => true
+  _            | _                                    => false
 }
 
 fn State.phase_of(self, study_id: Str) -> Phase? { @studies.get(study_id)?.phase }

@@ -41,6 +41,17 @@ test "a study only moves forward, and a closed one never changes" {
   })) == is_forward
 }
 
+test "a study can be deleted with all its rows, until it's closed" {
+  phase = each(Phase.all)
+  expect is_allowed("ann", phase, state => state.studies.remove("s")) == (phase != :closed)
+
+  var state = state_in(:open)
+  state.sheets.insert(("s", "bo"), [Range { low: 1.0, middle: 2.0, high: 3.0 }])
+  state.questions.insert(("s2", "q"), test_question(1.0))
+  state.remove_study(saved_state.fake_tx("ann", Moment.epoch()), "s")
+  expect state.sheets.size() == 0 and state.questions.all().keys() == [("s2", "q")]
+}
+
 test "only a draft's questions change, and only by its coordinator" {
   (user_id, phase) = (each("ann", "bo"), each(Phase.all))
   may = user_id == "ann" and phase == :draft

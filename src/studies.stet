@@ -9,6 +9,7 @@ pub fn add_routes(edit router: http.Router<Text>) {
   router.write("POST /studies", create)
   router.read("GET /studies", list)
   router.read("GET /studies/:study_id", show)
+  router.write("DELETE /studies/:study_id", remove)
   router.write("POST /studies/:study_id/open", open)
   router.write("POST /studies/:study_id/close", close)
   router.read("GET /studies/:study_id/results", results)
@@ -40,6 +41,13 @@ fn list(caller: SignedIn<Text>, request: Request, wanted: Wanted) -> Studies {
 
 fn show(caller: SignedIn<Text>, request: Request, study_id: Str) -> Summary {
   database.read(request, state => state.summary(caller, study_id))
+}
+
+fn remove(caller: SignedIn<Text>, request: Request, study_id: Str) -> Response {
+  database.write(request, caller, (state, tx) => {
+    state.remove_study(tx, study_id)
+    http.empty(204)
+  })
 }
 
 fn open(caller: SignedIn<Text>, request: Request, study_id: Str) -> Response {

@@ -1,5 +1,5 @@
 import server/scenarios { anonymous, kill, start }
-import ./scenes { create_study, invite, sign_up, with_server }
+import ./scenes { Scene, answered_study, create_study, invite, refusal, sign_up, with_server }
 
 test "a new study is a draft, and is saved once for each idempotency key" with scenarios {
   with_server(() => {
@@ -35,5 +35,15 @@ test "a member's list has the studies that they're part of, newest first" with s
     expect second.text_at("studies.0.title") == "Jakarta"
     expect second.text_at("studies.0.role") == "expert" and second.json_at("next") == "null"
     expect bo.get(hidden).status() == 404
+  })
+}
+
+test "a coordinator can delete a study that hasn't closed" with scenarios {
+  with_server(() => {
+    Scene { ann, bo, study, .. } = answered_study()
+    expect refusal(bo.delete(study)) == "403 not_coordinator"
+    expect ann.delete(study).status() == 204
+    expect ann.get(study).status() == 404 and bo.get("{study}/estimates").status() == 404
+    expect bo.get("/studies").int_at("studies.size") == 0
   })
 }
