@@ -1,5 +1,6 @@
 // Signing up, logging in and logging out. Anyone with an account may coordinate a study, or be
 // invited to one as an expert.
+import error
 import server/http { Anyone, NoLimit, Request, Response, SignedIn }
 import server/members
 import server/verbs { Verbs }
@@ -17,6 +18,11 @@ pub fn add_routes(edit router: http.Router<Text>) {
 
 // server/members limits the rate of these two itself.
 fn join(_: Anyone<NoLimit>, request: Request) -> Response {
+  // Nothing here can confirm an email address, and an unconfirmed one can't be found to invite.
+  if members.login_in(request, "name").name.has('@') {
+    fail error.with_field(error.bad_request("can't have an @", code: "bad_name"), "name")
+  }
+
   members.sign_up_by_name(request, database)
 }
 

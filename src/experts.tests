@@ -1,4 +1,4 @@
-import server/scenarios
+import server/scenarios { anonymous }
 import ./scenes { create_study, invite, refusal, sign_up, with_server }
 
 test "an expert is part of a study from being invited until being removed" with scenarios {
@@ -34,5 +34,12 @@ test "an expert can't see or change the panel" with scenarios {
     expect refusal(bo.get("{study}/experts")) == "403 not_coordinator"
     expect refusal(bo.post("{study}/experts", `{"name":"cy"}`)) == "403 not_coordinator"
     expect refusal(bo.delete("{study}/experts/{bo_id}")) == "403 not_coordinator"
+  })
+}
+
+test "nobody can join with a name that couldn't be invited" with scenarios {
+  with_server(() => {
+    body = `{"name":"bo@example.com","password":"a long password"}`
+    expect refusal(anonymous().post("/join", body)) == "400 bad_name"
   })
 }
