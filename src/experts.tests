@@ -43,3 +43,12 @@ test "nobody can join with a name that couldn't be invited" with scenarios {
     expect refusal(anonymous().post("/join", body)) == "400 bad_name"
   })
 }
+
+test "a study has at most 50 experts" with scenarios {
+  with_server(() => {
+    (ann, _) = (sign_up("ann"), sign_up("bo"))
+    study = create_study(ann)
+    for number in 0..50 { _ = invite(ann, study, sign_up("expert{number}")) }
+    expect refusal(ann.post("{study}/experts", `{"name":"bo"}`)) == "409 too_many_experts"
+  })
+}

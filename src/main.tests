@@ -62,20 +62,23 @@ test "no sequence of requests breaks a rule" (seed: request_search.Seed) with sc
 // route, and the test fails if they're sent anything different.
 test "nobody can tell what an expert said while the round is open" with scenarios {
   two_worlds.run(with_server, worlds => {
-    Scene { ann, bo, cy, study, .. } = open_study()
+    Scene { ann, bo, cy, study, test_id, .. } = open_study()
     _ = worlds.secretly_either(
       owner: bo,
       outsiders: [ann, cy],
       () => estimate(bo, study, bo_ranges),
       () => estimate(bo, study, cy_ranges),
     )
+
+    for outsider in [ann, cy] { try_refused_writes(outsider, study, test_id) }
   })
 }
 
 test "an expert can't tell which questions are tests while the round is open" with scenarios {
   two_worlds.run(with_server, worlds => {
     Scene { ann, bo, study, .. } = draft_study()
-    path = "{study}/questions/{ask(ann, study, "How deep?")}"
+    id = ask(ann, study, "How deep?")
+    path = "{study}/questions/{id}"
     _ = worlds.secretly_either(
       owner: ann,
       outsiders: [bo],
@@ -85,5 +88,13 @@ test "an expert can't tell which questions are tests while the round is open" wi
 
     expect ann.post("{study}/open", "").status() == 200
     expect estimate(bo, study, [(1.0, 2.0, 3.0); 3]).status() == 200
+    try_refused_writes(bo, study, id)
   })
+}
+
+// two_worlds can't make these up, because none of them works in its scenes.
+fn try_refused_writes(outsider: TestClient, study: Str, question_id: Str) {
+  expect outsider.post("{study}/close", "").status() >= 400
+  expect outsider.put("{study}/questions/{question_id}", `{"text":"How deep?"}`).status() >= 400
+  expect outsider.delete("{study}/questions/{question_id}").status() >= 400
 }
