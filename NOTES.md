@@ -21,3 +21,15 @@ SPEC.md is a brief, which reads as Cooke's classical model. Where it's silent, t
 5. Only the coordinator is shown the test answers, and the coordinator is never one of the study's experts.
 6. A closed study never changes.
 7. The result without an expert is the one that the study would have had if they'd never taken part.
+
+## Other rules
+
+- A study can have 50 experts and 200 questions, and a member can coordinate 1,000 studies.
+- A title can have 200 characters, a question 2,000 and a unit 50. A request's body can have 64 KiB.
+- A value is 0, or from 1e-100 to 1e100 in magnitude. On a log scale it has to be above 0.
+- Rounding can make two pooled values equal, though an expert's never are.
+- An invited expert who gave no ranges is left out of the scores and shifts, and can still read the pooled ranges.
+- To anyone who isn't part of a study, it gets 404, as if it didn't exist.
+- An invitation needs no acceptance, and an expert isn't told who the others are.
+- Anyone can join under any free name that has no @. Nothing verifies a name, so a coordinator should ask each expert for theirs. Accounts can't be deleted.
+- Results are worked out on request from the closed study, and aren't stored. So a release that changes the method would change old studies' results too.

@@ -1,3 +1,98 @@
 # Calibrated Expert Estimates
 
 An HTTP service that pools experts' sealed ranges for unknown quantities, weighting each expert by how well their ranges captured answers that the study already knew.
+
+A coordinator writes the questions, some of them tests with known answers, and invites experts. Once the round opens, each expert privately gives a low, a middle and a high value for every question: their 5th, 50th and 95th percentiles. Closing the round gives the scores, the pooled ranges, and how those shift when any one expert is removed.
+
+## Run it
+
+    stet build
+    tmp/main
+
+It listens on 127.0.0.1:8080 and keeps its data in data/. Set `HOST`, `PORT` or `DATA` to change those, and `HOSTS` to the names that it's called by.
+
+This runs a tiny study, from another shell. A real one should have ten or more tests, since a few say little about an expert.
+
+```sh
+call() { curl -s -X "$2" "127.0.0.1:8080$3" -H "Authorization: Bearer $1" ${4:+--json "$4"}; echo; }
+field() { sed "s/.*\"$1\":\"\([^\"]*\)\".*/\1/"; }
+account() { curl -s 127.0.0.1:8080/join -d "name=$1&password=a+long+password" | field token; }
+ann=$(account ann) bo=$(account bo) cy=$(account cy)
+
+study=/studies/$(call $ann POST /studies '{"title":"Sinking land in Jakarta"}' | field id)
+known=$(call $ann POST $study/questions '{"text":"How far did the test well sink last year?","unit":"cm","answer":11.25}' | field id)
+unknown=$(call $ann POST $study/questions '{"text":"How far will it sink by 2035?","unit":"cm"}' | field id)
+call $ann POST $study/experts '{"name":"bo"}'
+call $ann POST $study/experts '{"name":"cy"}'
+call $ann POST $study/open
+
+call $bo PUT $study/estimates '{"ranges":{"'$known'":{"low":9,"middle":11,"high":14},"'$unknown'":{"low":20,"middle":40,"high":70}}}'
+call $cy PUT $study/estimates '{"ranges":{"'$known'":{"low":1,"middle":3,"high":9},"'$unknown'":{"low":5,"middle":15,"high":30}}}'
+
+call $ann POST $study/close
+call $ann GET $study/results
+call $ann GET $study/shifts
+```
+
+## Routes
+
+A study goes from `draft` to `open` to `closed`. Below, S stands for `/studies/:id`.
+
+| Route | Who | When | Body or reply |
+|-|-|-|-|
+| `POST /join`, `POST /login` | anyone | | `{name, password}`. Send the reply's `token` as a bearer token |
+| `POST /logout` | any member | | |
+| `POST /studies` | any member | | `{title}`. The caller is its coordinator |
+| `GET /studies` | any member | | Their studies, newest first. Takes `limit`, and the last page's `next` as `from` |
+| `GET S` | coordinator, expert | | Its title and phase, and the caller's role |
+| `DELETE S` | coordinator | until closed | |
+| `POST S/questions`, `PUT S/questions/:id` | coordinator | draft | `{text, unit?, scale?, answer?}`. An `answer` makes it a test. `scale` is `linear`, or `log` if the order of magnitude is in doubt |
+| `DELETE S/questions/:id` | coordinator | draft | |
+| `GET S/questions` | coordinator, expert | for an expert, once open | An expert isn't shown the answers |
+| `POST S/experts` | coordinator | until closed | `{name}` of an account |
+| `GET S/experts` | coordinator | | Each expert, with `has_submitted` |
+| `DELETE S/experts/:id` | coordinator | until they submit, or it closes | |
+| `POST S/open` | coordinator | draft | Needs a test and an unknown. It locks the questions and answers |
+| `PUT S/estimates` | expert | open | `{ranges: {QUESTION_ID: {low, middle, high}}}`, for every question. It replaces the last |
+| `GET S/estimates` | expert | | Their own ranges |
+| `POST S/close` | coordinator | open | Needs two submissions, and is final |
+| `GET S/results` | coordinator, expert | closed | `scores`, and `estimates` for the unknowns. An expert gets only their own score |
+| `GET S/shifts` | coordinator | closed | For each expert, the scores and estimates without them. A `shift` is the new value minus the old |
+| `GET S/experts/:id/estimates` | coordinator | closed | That expert's ranges |
+| `GET /healthz` | anyone | | |
+
+A refusal is `{error, message}`, with a `field` if one is at fault. A write that repeats an `idempotency-key` header gets the first reply.
+
+## The method
+
+It's Cooke's classical model, with global weights and no cutoff.
+
+- **Distribution.** A range has four intervals, which hold 5%, 45%, 45% and 5%, spread evenly on the question's scale. The outer two end 10% beyond the span of all the experts' values and any answer.
+- **Calibration** is the p-value of how many test answers fell in each interval, by the likelihood ratio test with three degrees of freedom.
+- **Information** is the distribution's relative entropy against an even spread between those ends, averaged over the tests. Narrower ranges score higher.
+- **Weight** is calibration times information, as a share of the panel's total.
+- **The pooled range** is the 5th, 50th and 95th percentiles of the weighted average of the distributions.
+
+## What's proved
+
+- Every pooled range has low ≤ middle ≤ high, and each of the three lies between the least and the greatest that the experts gave for it.
+- A test answer falls in exactly one of an expert's four intervals, and their four counts add up to the number of tests.
+- What the experts say about the unknowns has no effect on any score or weight.
+- The calculation without an expert equals the whole calculation on the other experts' ranges.
+- No route adds, edits or removes a question or an answer once the round opens, or writes ranges for anyone but the caller, who has to be an expert in an open round. The one exception is that deleting a study deletes them.
+- No route changes or deletes a closed study, or makes a coordinator one of their own study's experts.
+- The function that reads ranges gives them only to their expert, or after closing to the coordinator. The one that lists questions gives answers only to the coordinator. Results need a closed study, with no score for an expert but their own, and shifts are for its coordinator alone.
+
+The proofs cover calls that return, and take the library's store and sign-in on trust.
+
+## What's checked or tested
+
+That an expert's low < middle < high is checked whenever a range is read or made.
+
+The rest is only tested:
+
+- The figures themselves. Scores and pooled values are compared with a separate 40-digit version of the method, and generated panels' pooled values are put back into a plain version of the blend.
+- That stored ranges, scores and pooled values are matched with the right questions and experts.
+- That no route gives a secret away by another path, such as a status, or mixes up two studies.
+- Crashes, disk faults, and requests that race with opening or closing.
+- The largest study, of 50 experts and 200 questions. Its results take about 10 ms, and its shifts about 0.3 s.
