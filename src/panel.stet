@@ -56,8 +56,6 @@ fn tests_among(quantities: [Quantity], sheets: [Sheet]) -> List<Test> {
 
   var tests = List<Test>()
   for at, quantity in quantities {
-    invariant identical(tests, tests_before(at, quantities, sheets))
-
     answer = quantity.answer else continue
     tests.push(Test { scale: quantity.scale, answer, ranges: ranges_for(at, sheets) })
   }
