@@ -82,6 +82,17 @@ pub fn State.questions(self, caller: SignedIn<Text>, study_id: Str) -> List<(Tex
 }
 
 fn State.questions_of(self, study_id: Str) -> List<(Text, Question)> {
+  // It has all of this study's questions and no others, once each, in the order of their ids.
+  claim every entry in result {
+    identical(@questions.row((study_id, entry.0)), some(entry.1))
+  }
+
+  claim every id: Text {
+    if @questions.row((study_id, id)) is not none { result.any(entry => entry.0 == id) }
+  }
+
+  claim every at in 1..result.size { result[at - 1].0 < result[at].0 }
+
   @questions.all().under(study_id).to_list().map((((_, id), question)) => (id, question))
 }
 

@@ -98,6 +98,16 @@ pub State is saved_state.Stored {
     kept_are_own =
       tx.keeps_rule("only an expert gives their ranges, and only in an open round", are_own)
     proved require kept_are_own
+
+    // A range goes with the question at its position, so a sheet that's too short or too long would
+    // put ranges under the wrong questions. The questions are locked by now, so it goes on fitting.
+    are_whole = sheets.all_changes(before.sheets, ((study_id, _), _, sheet) => {
+      fits(sheet else return true, after.questions_of(study_id))
+    })
+
+    kept_are_whole =
+      tx.keeps_rule("a sheet has one range for each question, that its scale allows", are_whole)
+    proved require kept_are_whole
   }
 }
 
@@ -107,6 +117,11 @@ table is_step(from: Phase?, to: Phase?) -> Bool {
   some(:draft) | some(:draft) or some(:open) or none  => true
   some(:open)  | some(:open) or some(:closed) or none => true
   _            | _                                    => false
+}
+
+fn fits(sheet: Sheet, questions: [(Text, Question)]) -> Bool {
+  sheet.size == questions.size
+    and every at, entry in questions { entry.1.quantity.scale.allows(sheet[at].low) }
 }
 
 fn State.phase_of(self, study_id: Str) -> Phase? { @studies.get(study_id)?.phase }

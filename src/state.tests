@@ -5,12 +5,20 @@ fn test_question(answer: F64) -> Question {
   Question { text: "How far?", unit: "cm", quantity: Quantity { scale: :linear, answer } }
 }
 
-// Ann coordinates the study "s", whose experts are Bo and Cy.
+fn unknown_question() -> Question {
+  Question { text: "How many?", unit: "wells", quantity: Quantity { scale: :log, answer: none } }
+}
+
+fn sheet_from(lows: [F64]) -> Sheet { lows.map(low => Range { low, middle: 20.0, high: 30.0 }) }
+
+// Ann coordinates the study "s", whose experts are Bo and Cy. It has the test "q", and then the
+// unknown "u", which is on a log scale.
 fn state_in(phase: Phase) -> State {
   var state = State {}
   experts = Map.of_pairs<Text, Text>([("bo", "Bo"), ("cy", "Cy")])
   state.studies.insert("s", Study { title: "Jakarta", coordinator: "ann", phase, experts })
   state.questions.insert(("s", "q"), test_question(11.0))
+  state.questions.insert(("s", "u"), unknown_question())
   state
 }
 
@@ -71,14 +79,24 @@ test "an answer can't change as the round opens" {
 test "only an expert gives their ranges, and only in an open round" {
   (user_id, owner) = (each("ann", "bo", "cy", "di"), each("ann", "bo", "di"))
   phase = each(Phase.all)
-  sheet: Sheet = [Range { low: 1.0, middle: 2.0, high: 3.0 }]
+  sheet = sheet_from([1.0, 2.0])
   expect is_allowed(user_id, phase, state => state.sheets.put(("s", owner), sheet))
     == (user_id == "bo" and owner == "bo" and phase == :open)
 }
 
+fn is_sheet_allowed(lows: [F64]) -> Bool {
+  is_allowed("bo", :open, state => state.sheets.put(("s", "bo"), sheet_from(lows)))
+}
+
+test "a sheet has one range for each question, that its scale allows" {
+  expect is_sheet_allowed([-1.0, 1.0])
+  expect not is_sheet_allowed([1.0, -1.0]) and not is_sheet_allowed([1.0, 0.0])
+  expect not is_sheet_allowed(List.filled(each(0, 1, 3), 1.0))
+}
+
 test "a study has at most 200 questions" {
   var state = state_in(:draft), tx = saved_state.fake_tx("ann", Moment.epoch())
-  for _ in 1..200 { _ = state.add_question(edit tx, "s", test_question(1.0)) }
+  for _ in 2..200 { _ = state.add_question(edit tx, "s", test_question(1.0)) }
   expect state.add_question(edit tx, "s", test_question(1.0)) fails error.Error { status: 409, .. }
 }
 
