@@ -21,6 +21,10 @@ SPEC.md is a brief, which reads as Cooke's classical model. Where it's silent, t
 5. Only the coordinator is shown the test answers, and the coordinator is never one of the study's experts.
 6. A closed study never changes.
 7. The result without an expert is the one that the study would have had if they'd never taken part.
+8. A stored sheet has one range for each of its study's questions, which that question's scale allows.
+9. An expert who has submitted is counted. They stay on the panel, and their ranges can be replaced but not withdrawn.
+10. A round opens with at least one test and one unknown, and closes with at least two submissions.
+11. A deleted study leaves no questions or ranges behind.
 
 ## Other rules
 

@@ -108,6 +108,64 @@ pub State is saved_state.Stored {
     kept_are_whole =
       tx.keeps_rule("a sheet has one range for each question, that its scale allows", are_whole)
     proved require kept_are_whole
+
+    // The results count a sheet only if its expert is on the panel.
+    stay_on_panel = studies.all_changes(before.studies, (id, old_study, new_study) => {
+      (some(was), some(now)) = (old_study, new_study) else return true
+      was.experts.all((expert_id, _) => {
+        now.experts.has(expert_id) or not sheets.has((id, expert_id))
+      })
+    })
+
+    kept_stay_on_panel =
+      tx.keeps_rule("an expert who has submitted stays on the panel", stay_on_panel)
+    proved require kept_stay_on_panel
+
+    stay_submitted = sheets.all_changes(before.sheets, ((study_id, _), _, sheet) => {
+      sheet is not none or not studies.has(study_id)
+    })
+
+    kept_stay_submitted = tx.keeps_rule("a sheet is removed only with its study", stay_submitted)
+    proved require kept_stay_submitted
+
+    // A sheet that was left behind would count for any later study that was given the same id.
+    are_cleared = studies.all_changes(before.studies, (id, _, study) => {
+      study is not none or (questions.count_under(id) == 0 and sheets.count_under(id) == 0)
+    })
+
+    kept_are_cleared = tx.keeps_rule("a deleted study leaves no rows behind", are_cleared)
+    proved require kept_are_cleared
+
+    can_open = studies.all_changes(before.studies, (id, old_study, new_study) => {
+      if old_study?.phase != :draft or new_study?.phase != :open { return true }
+      asked = after.questions_of(id)
+      asked.any(entry => entry.1.quantity.answer is not none)
+        and asked.any(entry => entry.1.quantity.answer is none)
+    })
+
+    kept_can_open = tx.keeps_rule("a round opens with a test and an unknown", can_open)
+    proved require kept_can_open
+
+    can_close = studies.all_changes(before.studies, (id, _, study) => {
+      study?.phase != :closed or sheets.count_under(id) >= 2
+    })
+
+    kept_can_close = tx.keeps_rule("a round closes with at least two submissions", can_close)
+    proved require kept_can_close
+
+    few_experts = studies.all_changes(before.studies, (_, old_study, new_study) => {
+      (new_study?.experts.size else 0) <= max(max_experts, old_study?.experts.size else 0)
+    })
+
+    kept_few_experts = tx.keeps_rule("a panel doesn't grow past its limit", few_experts)
+    proved require kept_few_experts
+
+    few_questions = questions.all_changes(before.questions, ((study_id, _), _, _) => {
+      questions.count_under(study_id) <= max(max_questions, before.questions.count_under(study_id))
+    })
+
+    kept_few_questions = tx.keeps_rule("questions aren't added past their limit", few_questions)
+    proved require kept_few_questions
   }
 }
 
