@@ -1,7 +1,7 @@
 // The whole method: from a study's questions and its experts' ranges to scores and pooled ranges.
 import ./distributions { Scale }
 import ./pooling { Pooled, pool }
-import ./ranges { Range, Value }
+import ./ranges { Interval, Range, Value, falls_in }
 import ./scoring { Score, Test, score_experts }
 
 // What a question asks about. It's a test if the answer is known, and otherwise an unknown.
@@ -26,7 +26,33 @@ pub fn combine(quantities: [Quantity], sheets: [Sheet]) -> Outcome {
     (result.pooled[at] is none) == (quantity.answer is not none)
   }
 
+  // An unknown is pooled from the ranges that were given for it, by the weights that are reported.
+  claim every at, quantity in quantities {
+    if result.pooled[at] is some(found) {
+      identical(
+        found,
+        pool(quantity.scale, ranges_for(at, sheets), result.scores.map(score => score.weight)),
+      )
+    }
+  }
+
+  // Each expert's counts are of their own ranges, against the answers to the same questions.
+  claim result.scores.size == sheets.size
+  claim every expert, sheet in sheets {
+    every interval: Interval {
+      result.scores[expert].intervals.count(interval) == answers_in(interval, quantities, sheet)
+    }
+  }
+
   scores = score_experts(tests_among(quantities, sheets), sheets.size)
+  prove every expert, sheet in sheets {
+    every interval: Interval {
+      scores[expert].intervals.count(interval) == answers_in(interval, quantities, sheet)
+    }
+  } by {
+    counts_agree(quantities.size, quantities, sheets, expert, interval)
+  }
+
   weights = scores.map(score => score.weight)
   var pooled = List<Pooled?>()
   for at, quantity in quantities {
@@ -64,7 +90,21 @@ fn tests_among(quantities: [Quantity], sheets: [Sheet]) -> List<Test> {
 }
 
 fn ranges_for(question: Size, sheets: [Sheet]) -> List<Range> {
+  require sheets.all(sheet => question < sheet.size)
+
+  claim result.size == sheets.size
+  claim every expert, sheet in sheets { identical(result[expert], sheet[question]) }
+
   sheets.map(sheet => sheet[question])
+}
+
+// How many test answers fell in this interval of the range that the sheet has for their question.
+pub spec fn answers_in(interval: Interval, quantities: [Quantity], sheet: [Range]) -> Int {
+  require sheet.size == quantities.size
+
+  range_list(0, quantities.size).count(at => {
+    quantities[at].answer is some(answer) and falls_in(answer, sheet[at], interval)
+  })
 }
 
 // Whatever the experts say about the unknowns, their scores and weights are the same.
@@ -95,6 +135,24 @@ proof fn same_tests(end: Int, quantities: [Quantity], a: [Sheet], b: [Sheet]) {
   claim identical(tests_before(end, quantities, a), tests_before(end, quantities, b))
 
   if end > 0 { same_tests(end - 1, quantities, a, b) }
+}
+
+proof fn counts_agree(
+  end: Int,
+  quantities: [Quantity],
+  sheets: [Sheet],
+  expert: Int,
+  interval: Interval,
+) {
+  require 0 <= end <= quantities.size and sheets.all(sheet => sheet.size == quantities.size)
+  require 0 <= expert < sheets.size
+
+  claim tests_before(end, quantities, sheets).count(test => test.falls_in(expert, interval))
+    == range_list(0, end).count(at => {
+      quantities[at].answer is some(answer) and falls_in(answer, sheets[expert][at], interval)
+    })
+
+  if end > 0 { counts_agree(end - 1, quantities, sheets, expert, interval) }
 }
 
 spec fn tests_before(end: Int, quantities: [Quantity], sheets: [Sheet]) -> [Test] {

@@ -3,10 +3,15 @@
 import json { Json }
 import math { pi }
 import ./distributions { Scale, distributions }
-import ./ranges { Attempt, Interval, Range, Tally, Value, tally }
+import ./ranges { Attempt, Interval, Range, Tally, Value, falls_in, tally }
 
 // A test question, with each expert's range for it.
 pub data Test { scale: Scale, answer: Value, ranges: List<Range> }
+
+// Whether the answer fell in this interval of this expert's range.
+pub spec fn Test.falls_in(self, expert: Int, interval: Interval) -> Bool {
+  @ranges.get(expert) is some(range) and falls_in(@answer, range, interval)
+}
 
 pub data Score is Json {
   intervals: Tally,
@@ -22,6 +27,11 @@ pub fn score_experts(tests: [Test], expert_count: Size) -> List<Score> {
 
   claim result.size == expert_count
   claim every score in result { score.intervals.total() == tests.size }
+  claim every expert, score in result {
+    every interval: Interval {
+      score.intervals.count(interval) == tests.count(test => test.falls_in(expert, interval))
+    }
+  }
 
   spreads = tests.map(test => distributions(test.scale, test.ranges, test.answer))
   scores = List.filled_by(expert_count, expert => {
