@@ -13,6 +13,9 @@ pub data Person is Json { id: Text, name: Text }
 pub data Record { questions: List<(Text, Question)>, experts: List<Person>, sheets: List<Sheet> }
 
 fn Record.quantities(self) -> List<Quantity> {
+  claim result.size == @questions.size
+  claim every at, entry in @questions { identical(result[at], entry.1.quantity) }
+
   @questions.map(((_, question)) => question.quantity)
 }
 
@@ -21,10 +24,22 @@ pub data Estimate is Json { question: Text, text: Text, unit: Text, pooled: Pool
 pub data Results is Json { scores: List<ExpertScore>, estimates: List<Estimate> }
 
 pub fn Record.results(self) -> Results {
+  require @experts.size == @sheets.size
+
+  claim are_named(result.scores, @experts, combine(@quantities(), @sheets))
+  claim are_estimates(
+    result.estimates,
+    @questions,
+    @questions.size,
+    combine(@quantities(), @sheets),
+  )
+
   outcome = combine(@quantities(), @sheets)
 
   var estimates = List<Estimate>()
   for at, (id, question) in @questions {
+    invariant are_estimates(estimates, @questions, at, outcome)
+
     pooled = outcome.pooled[at] else continue
     estimates.push(Estimate { question: id, text: question.text, unit: question.unit, pooled })
   }
@@ -45,32 +60,131 @@ pub data Removal is Json {
 
 // What the results would have been without each expert in turn.
 pub fn Record.removals(self) -> List<Removal> {
+  require @experts.size == @sheets.size
+
+  claim result.size == @experts.size
+  claim every at, removal in result {
+    whole = combine(@quantities(), @sheets)
+    outcome = combine(@quantities(), @sheets.without(at))
+    identical(removal.without, @experts[at])
+      and are_named(removal.scores, @experts.without(at), outcome)
+      and are_shifts(removal.estimates, @questions, @questions.size, whole, outcome)
+  }
+
   quantities = @quantities()
   whole = combine(quantities, @sheets)
   List.filled_by(@experts.size, removed => {
     outcome = combine_without(quantities, @sheets, removed)
-
-    var estimates = List<ShiftedEstimate>()
-    for at, (id, _) in @questions {
-      (some(from), some(to)) = (whole.pooled[at], outcome.pooled[at]) else continue
-      shift = Shift {
-        low: to.low - from.low,
-        middle: to.middle - from.middle,
-        high: to.high - from.high,
-      }
-
-      estimates.push(ShiftedEstimate { question: id, pooled: to, shift })
-    }
-
     var others = copy @experts
     without = others.remove(removed)
+    estimates = shifted_estimates(@questions, whole, outcome)
     Removal { without, scores: named_scores(others, outcome), estimates }
   })
 }
 
+fn shifted_estimates(
+  questions: [(Text, Question)],
+  whole: Outcome,
+  outcome: Outcome,
+) -> List<ShiftedEstimate> {
+  proved require pools_unknowns(whole, questions) and pools_unknowns(outcome, questions)
+
+  claim are_shifts(result, questions, questions.size, whole, outcome)
+
+  var estimates = List<ShiftedEstimate>()
+  for at, (id, _) in questions {
+    invariant are_shifts(estimates, questions, at, whole, outcome)
+
+    (some(from), some(to)) = (whole.pooled[at], outcome.pooled[at]) else continue
+    shift = Shift {
+      low: to.low - from.low,
+      middle: to.middle - from.middle,
+      high: to.high - from.high,
+    }
+
+    estimates.push(ShiftedEstimate { question: id, pooled: to, shift })
+  }
+
+  estimates
+}
+
 fn named_scores(experts: [Person], outcome: Outcome) -> List<ExpertScore> {
+  require outcome.scores.size == experts.size
+
+  claim are_named(result, experts, outcome)
+
   List.filled_by(experts.size, at => ExpertScore {
     expert: experts[at],
     score: format.Flat(outcome.scores[at]),
   })
+}
+
+// ## Terms for the claims above
+
+// The positions of the unknowns among the first `end` questions.
+spec fn unknowns(questions: [(Text, Question)], end: Int) -> [Int] {
+  require 0 <= end <= questions.size
+
+  claim every at in result { 0 <= at < end }
+
+  range_list(0, end).filter(at => questions[at].1.quantity.answer is none)
+}
+
+// Each of the outcome's scores is under the expert whose sheet had its position.
+spec fn are_named(named: [ExpertScore], experts: [Person], outcome: Outcome) -> Bool {
+  named.size == experts.size and outcome.scores.size == experts.size and every at, scored in named {
+    identical(scored.expert, experts[at]) and identical(scored.score.value, outcome.scores[at])
+  }
+}
+
+// There's one for each unknown among the first `end` questions, in order, with its pooled range.
+spec fn are_estimates(
+  estimates: [Estimate],
+  questions: [(Text, Question)],
+  end: Int,
+  outcome: Outcome,
+) -> Bool {
+  require 0 <= end <= questions.size
+
+  estimates.size == unknowns(questions, end).size
+    and outcome.pooled.size == questions.size
+    and every i, at in unknowns(questions, end) {
+      estimates[i].question == questions[at].0
+        and estimates[i].text == questions[at].1.text
+        and estimates[i].unit == questions[at].1.unit
+        and identical(some(estimates[i].pooled), outcome.pooled[at])
+    }
+}
+
+spec fn pools_unknowns(outcome: Outcome, questions: [(Text, Question)]) -> Bool {
+  outcome.pooled.size == questions.size and every at, entry in questions {
+    (outcome.pooled[at] is none) == (entry.1.quantity.answer is not none)
+  }
+}
+
+// Like `are_estimates` for `outcome`, and each also says how far it is from the one in `whole`.
+spec fn are_shifts(
+  estimates: [ShiftedEstimate],
+  questions: [(Text, Question)],
+  end: Int,
+  whole: Outcome,
+  outcome: Outcome,
+) -> Bool {
+  require 0 <= end <= questions.size
+
+  estimates.size == unknowns(questions, end).size
+    and whole.pooled.size == questions.size
+    and outcome.pooled.size == questions.size
+    and every i, at in unknowns(questions, end) {
+      estimates[i].question == questions[at].0
+        and identical(some(estimates[i].pooled), outcome.pooled[at])
+        and whole.pooled[at] is some(from)
+        and is_shift(estimates[i].shift, from, estimates[i].pooled)
+    }
+}
+
+spec fn is_shift(shift: Shift, from: Pooled, to: Pooled) -> Bool {
+  identical(shift.low, to.low - from.low)
+    and identical(shift.middle, to.middle - from.middle)
+    and identical(shift.high, to.high - from.high)
 }
