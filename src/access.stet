@@ -4,11 +4,19 @@ part of state
 import server/http { SignedIn }
 import ./reports { Person, Record, Removal, Results }
 
+spec fn State.is_part_of(self, user_id: Str, study_id: Str) -> Bool {
+  @studies.row(study_id) is some(study)
+    and (study.coordinator == user_id or study.experts.has(user_id))
+}
+
+// Whether they may see everyone's ranges.
+spec fn State.may_unseal(self, user_id: Str, study_id: Str) -> Bool {
+  @studies.row(study_id) is some(study) and study.phase == :closed and study.coordinator == user_id
+}
+
 // To anyone who isn't part of it, a study doesn't exist.
 fn State.study_for(self, user_id: Str, study_id: Str) -> Study {
-  claim succeeds
-    == (@studies.row(study_id) is some(study)
-      and (study.coordinator == user_id or study.experts.has(user_id)))
+  claim succeeds == @is_part_of(user_id, study_id)
   claim if succeeds {
     @studies.row(study_id) is some(study) and identical(study, result)
   }
@@ -71,6 +79,18 @@ pub fn State.questions(self, caller: SignedIn<Text>, study_id: Str) -> List<(Tex
     every entry in result { entry.1.quantity.answer is none }
   }
 
+  // Everyone is shown the questions that their ranges will go with.
+  claim if succeeds {
+    asked = @questions_of(study_id)
+    result.size == asked.size and every at, entry in asked {
+      (id, shown) = result[at]
+      id == entry.0
+        and shown.text == entry.1.text
+        and shown.unit == entry.1.unit
+        and shown.quantity.scale == entry.1.quantity.scale
+    }
+  }
+
   study = @study_for(caller.id, study_id)
   questions = @questions_of(study_id)
   if study.coordinator == caller.id { return questions }
@@ -110,10 +130,15 @@ pub fn State.ranges(
   expert_id: Str,
 ) -> Map<Text, Range> {
   // They're sealed from everyone else until closing, and from the other experts for good.
-  claim if succeeds and expert_id != caller.id {
-    @studies.row(study_id) is some(study)
-      and study.phase == :closed
-      and study.coordinator == caller.id
+  claim if succeeds and expert_id != caller.id { @may_unseal(caller.id, study_id) }
+  claim if @sheets.row((study_id, expert_id)) is not none and @is_part_of(caller.id, study_id) {
+    succeeds == (expert_id == caller.id or @may_unseal(caller.id, study_id))
+  }
+
+  // They're from that expert's sheet for this study, each under its own question.
+  claim if succeeds {
+    @sheets.row((study_id, expert_id)) is some(sheet)
+      and is_sheet_of(result, sheet, @questions_of(study_id))
   }
 
   if expert_id == caller.id {
@@ -123,15 +148,39 @@ pub fn State.ranges(
   }
 
   sheet = error.found(@sheets.get((study_id, expert_id)))
+  by_question(sheet, @questions_of(study_id))
+}
+
+fn by_question(sheet: Sheet, questions: [(Text, Question)]) -> Map<Text, Range> {
+  proved require questions.all_distinct(entry => entry.0)
+  require sheet.size == questions.size
+
+  claim is_sheet_of(result, sheet, questions)
+
   var ranges = Map<Text, Range>()
-  for at, (_, id) in @questions.all().under(study_id).keys() { ranges[id] = sheet[at] }
+  for at, (id, _) in questions { ranges[id] = sheet[at] }
   ranges
+}
+
+// Whether `ranges` has just these questions, and `sheet` has the same ranges in their order.
+spec fn is_sheet_of(ranges: Map<Text, Range>, sheet: Sheet, questions: [(Text, Question)]) -> Bool {
+  sheet.size == questions.size
+    and (every at, entry in questions { identical(ranges.get(entry.0), some(sheet[at])) })
+    and every id, _ in ranges { questions.any(entry => entry.0 == id) }
 }
 
 // ## Results
 
 pub fn State.results(self, caller: SignedIn<Text>, study_id: Str) -> Results {
-  claim if succeeds { @studies.row(study_id)?.phase == :closed }
+  claim succeeds == (@is_part_of(caller.id, study_id) and @studies.row(study_id)?.phase == :closed)
+
+  // They're the results of what this study closed with.
+  claim if succeeds and @studies.row(study_id) is some(study) {
+    whole = @unseal(study_id, study).results()
+    own = whole.scores.filter(scored => scored.expert.id == caller.id)
+    identical(result.estimates, whole.estimates)
+      and identical(result.scores, if study.coordinator == caller.id { whole.scores } else { own })
+  }
 
   // An expert sees no score but their own.
   claim if succeeds and @studies.row(study_id)?.coordinator != caller.id {
@@ -149,16 +198,31 @@ pub fn State.results(self, caller: SignedIn<Text>, study_id: Str) -> Results {
 
 pub fn State.removals(self, caller: SignedIn<Text>, study_id: Str) -> List<Removal> {
   // These can give away an expert's ranges. With two experts, each removal leaves the other's.
-  claim if succeeds {
-    @studies.row(study_id) is some(study)
-      and study.phase == :closed
-      and study.coordinator == caller.id
+  claim succeeds == @may_unseal(caller.id, study_id)
+  claim if succeeds and @studies.row(study_id) is some(study) {
+    identical(result, @unseal(study_id, study).removals())
   }
 
   @unseal(study_id, @coordinated_by(caller.id, study_id)).removals()
 }
 
 fn State.unseal(self, study_id: Str, study: Study) -> Record {
+  claim succeeds == (study.phase == :closed)
+  claim if succeeds { identical(result.questions, @questions_of(study_id)) }
+
+  // It has everyone on the panel who submitted, and nobody else, each with their own sheet.
+  claim if succeeds {
+    submitted =
+      study.experts.entry_list().filter(entry => @sheets.row((study_id, entry.key)) is not none)
+    result.experts.size == submitted.size
+      and result.sheets.size == submitted.size
+      and every at, entry in submitted {
+        result.experts[at].id == entry.key
+          and result.experts[at].name == entry.value
+          and identical(some(result.sheets[at]), @sheets.row((study_id, entry.key)))
+      }
+  }
+
   study.check_is_closed()
 
   var record = Record { questions: @questions_of(study_id), experts: [], sheets: [] }

@@ -92,6 +92,19 @@ pub fn State.remove_question(edit self, tx: Tx, study_id: Str, id: Str) {
 
 // Replaces whatever the expert had given before. `ranges` is by question id.
 pub fn State.submit(edit self, tx: Tx, study_id: Str, ranges: Map<Text, Range>) {
+  // What's saved is what was sent, so `State.ranges` gives the same back.
+  claim if succeeds {
+    @sheets.row((study_id, tx.user_id)) is some(sheet)
+      and is_sheet_of(ranges, sheet, (old self).questions_of(study_id))
+  }
+
+  // An expert in an open round is refused only for ranges that don't fit the questions.
+  claim succeeds
+    == ((old @studies).row(study_id) is some(study)
+      and study.phase == :open
+      and study.experts.has(tx.user_id)
+      and are_answers_to(ranges, (old self).questions_of(study_id)))
+
   study = @study_for(tx.user_id, study_id)
   if not study.experts.has(tx.user_id) {
     fail error.forbidden("Only an expert can do that.", code: "not_expert")
@@ -103,7 +116,8 @@ pub fn State.submit(edit self, tx: Tx, study_id: Str, ranges: Map<Text, Range>) 
 }
 
 fn sheet_for(questions: [(Text, Question)], ranges: Map<Text, Range>) -> Sheet {
-  claim if succeeds { result.size == questions.size }
+  claim succeeds == are_answers_to(ranges, questions)
+  claim if succeeds { is_sheet_of(ranges, result, questions) }
   claim if succeeds {
     every at, entry in questions {
       ranges.get(entry.0) is some(range)
@@ -129,6 +143,12 @@ fn sheet_for(questions: [(Text, Question)], ranges: Map<Text, Range>) -> Sheet {
   }
 
   sheet
+}
+
+spec fn are_answers_to(ranges: Map<Text, Range>, questions: [(Text, Question)]) -> Bool {
+  questions.all(
+    entry => ranges.get(entry.0) is some(range) and entry.1.quantity.scale.allows(range.low)
+  ) and every id, _ in ranges { questions.any(entry => entry.0 == id) }
 }
 
 fn bad_range(question_id: Str, take reason: error.Sentence) -> error.Error {
