@@ -96,6 +96,10 @@ pub fn State.questions(self, caller: SignedIn<Text>, study_id: Str) -> List<(Tex
   if study.coordinator == caller.id { return questions }
 
   study.check_has_opened()
+  without_answers(questions)
+}
+
+fn without_answers(questions: [(Text, Question)]) -> List<(Text, Question)> {
   questions.map(((id, question)) => {
     (id, Question { ..question, quantity: Quantity { ..question.quantity, answer: none } })
   })
@@ -148,17 +152,18 @@ pub fn State.ranges(
   }
 
   sheet = error.found(@sheets.get((study_id, expert_id)))
-  by_question(sheet, @questions_of(study_id))
+  by_question(sheet, @questions_of(study_id).map(entry => entry.0))
 }
 
-fn by_question(sheet: Sheet, questions: [(Text, Question)]) -> Map<Text, Range> {
-  proved require questions.all_distinct(entry => entry.0)
-  require sheet.size == questions.size
+fn by_question(sheet: Sheet, ids: [Text]) -> Map<Text, Range> {
+  proved require ids.all_distinct(id => id)
+  require sheet.size == ids.size
 
-  claim is_sheet_of(result, sheet, questions)
+  claim every at, id in ids { identical(result.get(id), some(sheet[at])) }
+  claim every id, _ in result { ids.has(id) }
 
   var ranges = Map<Text, Range>()
-  for at, (id, _) in questions { ranges[id] = sheet[at] }
+  for at, id in ids { ranges[id] = sheet[at] }
   ranges
 }
 
@@ -176,7 +181,7 @@ pub fn State.results(self, caller: SignedIn<Text>, study_id: Str) -> Results {
 
   // They're the results of what this study closed with.
   claim if succeeds and @studies.row(study_id) is some(study) {
-    whole = @unseal(study_id, study).results()
+    whole = @record_of(study_id, study).results()
     own = whole.scores.filter(scored => scored.expert.id == caller.id)
     identical(result.estimates, whole.estimates)
       and identical(result.scores, if study.coordinator == caller.id { whole.scores } else { own })
@@ -200,18 +205,22 @@ pub fn State.removals(self, caller: SignedIn<Text>, study_id: Str) -> List<Remov
   // These can give away an expert's ranges. With two experts, each removal leaves the other's.
   claim succeeds == @may_unseal(caller.id, study_id)
   claim if succeeds and @studies.row(study_id) is some(study) {
-    identical(result, @unseal(study_id, study).removals())
+    identical(result, @record_of(study_id, study).removals())
   }
 
   @unseal(study_id, @coordinated_by(caller.id, study_id)).removals()
 }
 
 fn State.unseal(self, study_id: Str, study: Study) -> Record {
-  claim succeeds == (study.phase == :closed)
-  claim if succeeds { identical(result.questions, @questions_of(study_id)) }
+  study.check_is_closed()
+  @record_of(study_id, study)
+}
+
+fn State.record_of(self, study_id: Str, study: Study) -> Record {
+  claim identical(result.questions, @questions_of(study_id))
 
   // It has everyone on the panel who submitted, and nobody else, each with their own sheet.
-  claim if succeeds {
+  claim {
     submitted =
       study.experts.entry_list().filter(entry => @sheets.row((study_id, entry.key)) is not none)
     result.experts.size == submitted.size
@@ -222,8 +231,6 @@ fn State.unseal(self, study_id: Str, study: Study) -> Record {
           and identical(some(result.sheets[at]), @sheets.row((study_id, entry.key)))
       }
   }
-
-  study.check_is_closed()
 
   var record = Record { questions: @questions_of(study_id), experts: [], sheets: [] }
   for id, name in study.experts {

@@ -1,6 +1,6 @@
 // The stored data, and the rules that every change to it has to follow. The tables are private, so
 // routes reach them only through this module's functions.
-part access, changes
+part access, changes, secrets
 
 import error
 import json { Json }

@@ -1,0 +1,133 @@
+// Proves that no read gives a secret away, even by a count, an order or a refusal. Each proof makes
+// the same read of two states that differ only in the secret. Nothing calls this code.
+part of state
+
+type Reply<T> = shown(T) | refused(error.Error)
+
+fn reply<T>(look: fn() -> T fails error.Error) -> Reply<T> {
+  :shown(look() catch refusal { return :refused(refusal) })
+}
+
+// Whether `look` gives the same value in both states, or the same refusal.
+inline fn agree<T>(
+  one: State,
+  other: State,
+  look: fn(State) -> T fails error.Error,
+) -> ProofOnly<Bool> {
+  (first, second) = (reply(() => look(one)), reply(() => look(other)))
+  proof_only(identical(first, second))
+}
+
+// Each function of access.stet that a route can call. Add a case for each new one.
+pub type Read =
+  | summary
+  | summaries(cursor: Text, limit: Int)
+  | experts
+  | questions
+  | ranges(expert_id: Text)
+  | results
+  | removals
+
+inline fn look_alike(
+  one: State,
+  other: State,
+  caller: SignedIn<Text>,
+  study_id: Str,
+  asked: Read,
+) -> ProofOnly<Bool> {
+  match asked {
+    :summary => agree(one, other, state => state.summary(caller, study_id))
+    :summaries(cursor, limit) => agree(one, other, state => state.summaries(caller, cursor, limit))
+    :experts => agree(one, other, state => state.experts(caller, study_id))
+    :questions => agree(one, other, state => state.questions(caller, study_id))
+    :ranges(expert_id) => agree(one, other, state => state.ranges(caller, study_id, expert_id))
+    :results => agree(one, other, state => state.results(caller, study_id))
+    :removals => agree(one, other, state => state.removals(caller, study_id))
+  }
+}
+
+// What an expert submitted makes no difference to anyone else's read of the study, except for the
+// coordinator's reads and the results once it has closed.
+pub fn sheet_is_secret(
+  state: State,
+  caller: SignedIn<Text>,
+  study_id: Str,
+  asked: Read,
+  expert_id: Str,
+  other_sheet: Sheet,
+) -> ProofOnly<Bool> fails nothing {
+  claim result
+
+  study = state.studies.get(study_id) else return proof_only(true)
+  is_unsealed = study.phase == :closed and (caller.id == study.coordinator or asked is :results)
+  if caller.id == expert_id or is_unsealed { return proof_only(true) }
+  if not state.sheets.has((study_id, expert_id)) { return proof_only(true) }
+
+  var other = copy state
+
+  // allow(lost-edit): this state is only compared.
+  other.sheets.put((study_id, expert_id), other_sheet)
+  look_alike(state, other, caller, study_id, asked)
+}
+
+// A question's answer, and whether it has one, make no difference to any read of the study by
+// anyone but its coordinator, except for the results once it has closed.
+pub fn answer_is_secret(
+  state: State,
+  caller: SignedIn<Text>,
+  study_id: Str,
+  asked: Read,
+  question_id: Str,
+  other_quantity: Quantity,
+) -> ProofOnly<Bool> fails nothing {
+  claim result
+
+  study = state.studies.get(study_id) else return proof_only(true)
+  question = state.questions.get((study_id, question_id)) else return proof_only(true)
+  is_unsealed = study.phase == :closed and asked is :results
+  if caller.id == study.coordinator or is_unsealed { return proof_only(true) }
+  if other_quantity.scale != question.quantity.scale { return proof_only(true) }
+
+  var other = copy state
+
+  // allow(lost-edit): this state is only compared.
+  other.questions.put((study_id, question_id), Question { ..question, quantity: other_quantity })
+  (was, now) = (state.questions_of(study_id), other.questions_of(study_id))
+  prove every entry in was { other.questions.row((study_id, entry.0)) is not none }
+  prove every entry in now { state.questions.row((study_id, entry.0)) is not none }
+  prove every entry in was { now.any(each => each.0 == entry.0) }
+  prove every entry in now { was.any(each => each.0 == entry.0) }
+  proof same_ids(was, now)
+  prove every at, entry in was {
+    identical(other.questions.row((study_id, entry.0)), some(now[at].1))
+  }
+
+  prove identical(without_answers(was), without_answers(now))
+  prove identical(was.map(entry => entry.0), now.map(entry => entry.0))
+  look_alike(state, other, caller, study_id, asked)
+}
+
+proof fn same_ids(a: [(Text, Question)], b: [(Text, Question)]) {
+  require every j in 0..a.size {
+    every i in 0..j { a[i].0 < a[j].0 }
+  }
+
+  require every j in 0..b.size {
+    every i in 0..j { b[i].0 < b[j].0 }
+  }
+
+  require every x in a {
+    any y in b { x.0 == y.0 }
+  }
+
+  require every y in b {
+    any x in a { x.0 == y.0 }
+  }
+
+  claim a.size == b.size and every i in 0..a.size { a[i].0 == b[i].0 }
+
+  if a.size > 0 and b.size > 0 {
+    prove a[a.size - 1].0 == b[b.size - 1].0
+    same_ids(a[..a.size - 1], b[..b.size - 1])
+  }
+}
