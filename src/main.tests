@@ -5,7 +5,7 @@ import server/scenarios { TestClient }
 import server/two_worlds
 import ./scenes {
   Scene, ask, bo_ranges, create_study, cy_ranges, draft_study, estimate, invite, open_study,
-  sign_up, with_server,
+  refusal, sign_up, with_server,
 }
 
 fn add_questions(coordinator: TestClient, study: Str) {
@@ -90,6 +90,84 @@ test "an expert can't tell which questions are tests while the round is open" wi
     expect estimate(bo, study, [(1.0, 2.0, 3.0); 3]).status() == 200
     try_refused_writes(bo, study, id)
   })
+}
+
+// After closing, an expert is meant to learn the pooled ranges and their own score. So each of
+// these secrets is chosen to leave those exactly the same, and nothing else may give it away.
+test "after closing, an expert can't tell where in an interval the answer was" with scenarios {
+  two_worlds.run(with_server, worlds => {
+    Scene { ann, bo, cy, study, test_id, .. } = draft_study()
+    silent = sign_up("di")
+    _ = invite(ann, study, silent)
+    path = "{study}/questions/{test_id}"
+    _ = worlds.secretly_either(
+      owner: ann,
+      outsiders: [bo, silent],
+      () => ann.put(path, `{"text":"How deep?","answer":11.25}`),
+      () => ann.put(path, `{"text":"How deep?","answer":14}`),
+    )
+
+    expect ann.post("{study}/open", "").status() == 200
+    expect estimate(bo, study, bo_ranges).status() == 200
+    expect estimate(cy, study, cy_ranges).status() == 200
+    close_for([bo, silent], ann, study, test_id)
+  })
+}
+
+test "after closing, an expert can't tell what another said, beyond the pool" with scenarios {
+  two_worlds.run(with_server, worlds => {
+    Scene { ann, bo, cy, study, test_id, .. } = draft_study()
+    silent = sign_up("di")
+    _ = invite(ann, study, silent)
+    _ = ask(ann, study, "How far did it sink in 2011?", 11.25)
+    expect ann.post("{study}/open", "").status() == 200
+    close_guess = (10.0, 11.0, 12.0)
+    expect estimate(bo, study, [close_guess, (0.0, 50.0, 100.0), close_guess]).status() == 200
+
+    // Cy's two tests trade places. Cy has so little weight that no pooled value is from 20 to 30.
+    _ = worlds.secretly_either(
+      owner: cy,
+      outsiders: [bo, silent],
+      () => estimate(cy, study, [(20.0, 40.0, 60.0), (20.0, 22.0, 30.0), (-9.0, 0.0, 5.0)]),
+      () => estimate(cy, study, [(-9.0, 0.0, 5.0), (20.0, 28.0, 30.0), (20.0, 40.0, 60.0)]),
+    )
+
+    close_for([bo, silent], ann, study, test_id)
+  })
+}
+
+test "after closing, an expert can't tell who the others were" with scenarios {
+  two_worlds.run(with_server, worlds => {
+    Scene { ann, bo, cy, study, test_id, .. } = open_study()
+    (di, ed, flo) = (sign_up("di"), sign_up("ed"), sign_up("flo"))
+    expect estimate(bo, study, bo_ranges).status() == 200
+    _ = worlds.secretly_either(
+      owner: ann,
+      outsiders: [bo, cy],
+      () => {
+        _ = invite(ann, study, di)
+        estimate(di, study, cy_ranges)
+      },
+      () => {
+        for expert in [ed, flo] { _ = invite(ann, study, expert) }
+        estimate(ed, study, cy_ranges)
+      },
+    )
+
+    close_for([bo, cy], ann, study, test_id)
+  })
+}
+
+// Closes the round, and has each expert read the results and try the writes that no longer work.
+fn close_for(experts: [TestClient], coordinator: TestClient, study: Str, question_id: Str) {
+  expect coordinator.post("{study}/close", "").status() == 200
+  first_id = coordinator.get("{study}/experts").text_at("experts.0.id")
+  for expert in experts {
+    expect refusal(expert.delete("{study}/experts/{first_id}")) == "403 not_coordinator"
+    expect expert.get("{study}/results").int_at("estimates.size") == 1
+    expect estimate(expert, study, bo_ranges).status() == 409
+    try_refused_writes(expert, study, question_id)
+  }
 }
 
 // two_worlds can't make these up, because none of them works in its scenes.
