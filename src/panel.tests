@@ -1,5 +1,6 @@
 // The expected figures come from a separate version of the method, written in Python with 40
 // digits.
+import ./plain
 
 const quantities: List<Quantity> = [
   Quantity { scale: :linear, answer: 11.0 },
@@ -64,6 +65,15 @@ test "a study of three experts matches the reference" {
   ])
   expect are_near(outcome.values(1), [17.1919948776, 42.2463473046, 102.206522122])
   expect are_near(outcome.values(4), [399.454766762, 11536.4934017, 346910.788662])
+}
+
+test "the plain version that the routes are compared with matches the reference too" {
+  study = plain.Study { quantities, sheets: sheets() }
+  expect are_near(study.scores().map(score => score.weight), [
+    0.906792699164, 0.0598380208226, 0.0333692800136,
+  ])
+  expect are_near(study.pooled(1), [17.1919948776, 42.2463473046, 102.206522122])
+  expect are_near(study.pooled(4), [399.454766762, 11536.4934017, 346910.788662])
 }
 
 test "removing the vague expert changes how the other two compare" {
