@@ -1,8 +1,8 @@
 import tasks
 import server/scenarios
 import ./scenes {
-  Scene, ask, bo_ranges, cy_ranges, draft_study, estimate, estimates_body, open_study, refusal,
-  with_server,
+  Scene, ask, bo_ranges, cy_ranges, draft_study, estimate, estimates_body, invite, open_study,
+  refusal, with_server,
 }
 
 test "an expert can read back and replace their ranges" with scenarios {
@@ -74,6 +74,28 @@ test "a submission needs one good range for each question, or nothing is saved" 
     expect refused.status() == 400
     expect refused.text_at("field") == field.replace("A", test_id).replace("B", unknown_id)
     expect bo.get("{study}/estimates").body == saved
+  })
+}
+
+test "an expert who submits as they're removed is either kept or refused" with scenarios {
+  with_server(() => {
+    Scene { ann, bo, bo_id, study, .. } = open_study()
+    body = estimates_body(bo, study, bo_ranges)
+    statuses = simulate(only: [], () => tasks.map_index(2, i => {
+      if i == 0 {
+        bo.put("{study}/estimates", body).status()
+      } else {
+        ann.delete("{study}/experts/{bo_id}").status()
+      }
+    }))
+
+    is_kept = statuses[0] == 200
+    expect statuses == if is_kept { [200, 409] } else { [404, 204] }
+    expect ann.get("{study}/experts").contains(bo_id) == is_kept
+
+    // If Bo was removed, no sheet was left behind to count on being invited again.
+    if not is_kept { _ = invite(ann, study, bo) }
+    expect bo.get("{study}/estimates").status() == if is_kept { 200 } else { 404 }
   })
 }
 

@@ -173,6 +173,25 @@ test "a study has at most 200 questions" {
   expect state.add_question(edit tx, "s", test_question(1.0)) fails error.Error { status: 409, .. }
 }
 
+// If the limit were raised too far, every calibration could round to 0. The study would still
+// close, and then never have results.
+test "the largest study has results even if everyone misses every test" {
+  var state = state_in(:closed)
+  for number in 2..max_questions {
+    state.questions.insert(("s", "q{number}"), test_question(11.0))
+  }
+
+  for id, low in Map.of_pairs([("bo", 12.0), ("cy", 19.0)]) {
+    state.sheets.put(("s", id), sheet_from(List.filled(max_questions, low)))
+  }
+
+  results = state.unseal("s", state.study_for("ann", "s")).results()
+  weights = results.scores.map(scored => scored.score.value.weight)
+  expect results.scores.all(scored => scored.score.value.intervals.up_to_low == max_questions - 1)
+  expect weights.all(weight => weight > 0.0) and weights.sum().is_near(1.0, 1e-12)
+  expect 12.0 < results.estimates[0].pooled.low < 19.0
+}
+
 test "a member coordinates at most 1,000 studies" {
   var state = State {}, tx = saved_state.fake_tx("ann", Moment.epoch())
   for _ in 0..1_000 { _ = state.add_study(edit tx, "Jakarta") }
