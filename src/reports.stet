@@ -38,6 +38,7 @@ pub fn Record.results(self) -> Results {
 
   var estimates = List<Estimate>()
   for at, (id, question) in @questions {
+    // The estimates so far are those of the questions so far.
     invariant are_estimates(estimates, @questions, at, outcome)
 
     pooled = outcome.pooled[at] else continue
@@ -93,6 +94,7 @@ fn shifted_estimates(
 
   var estimates = List<ShiftedEstimate>()
   for at, (id, _) in questions {
+    // The shifts so far are those of the questions so far.
     invariant are_shifts(estimates, questions, at, whole, outcome)
 
     (some(from), some(to)) = (whole.pooled[at], outcome.pooled[at]) else continue

@@ -92,6 +92,8 @@ pub fn answer_is_secret(
 
   // allow(lost-edit): this state is only compared.
   other.questions.put((study_id, question_id), Question { ..question, quantity: other_quantity })
+
+  // Both states list the same questions in the same order, and differ only in this answer.
   (was, now) = (state.questions_of(study_id), other.questions_of(study_id))
   prove every entry in was { other.questions.row((study_id, entry.0)) is not none }
   prove every entry in now { state.questions.row((study_id, entry.0)) is not none }
@@ -107,6 +109,7 @@ pub fn answer_is_secret(
   look_alike(state, other, caller, study_id, asked)
 }
 
+// Two lists that have the same ids, in rising order, have them at the same positions.
 proof fn same_ids(a: [(Text, Question)], b: [(Text, Question)]) {
   require every j in 0..a.size {
     every i in 0..j { a[i].0 < a[j].0 }
@@ -126,8 +129,5 @@ proof fn same_ids(a: [(Text, Question)], b: [(Text, Question)]) {
 
   claim a.size == b.size and every i in 0..a.size { a[i].0 == b[i].0 }
 
-  if a.size > 0 and b.size > 0 {
-    prove a[a.size - 1].0 == b[b.size - 1].0
-    same_ids(a[..a.size - 1], b[..b.size - 1])
-  }
+  if a.size > 0 and b.size > 0 { same_ids(a[..a.size - 1], b[..b.size - 1]) }
 }
