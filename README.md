@@ -75,24 +75,52 @@ It's Cooke's classical model, with global weights and no cutoff.
 
 ## What's proved
 
+**The method**
+
 - Every pooled range has low ≤ middle ≤ high, and each of the three lies between the least and the greatest that the experts gave for it.
-- A test answer falls in exactly one of an expert's four intervals, and their four counts add up to the number of tests.
+- A test answer falls in exactly one of an expert's four intervals. Their four counts are of their own ranges against those questions' answers, and add up to the number of tests.
 - What the experts say about the unknowns has no effect on any score or weight.
-- The calculation without an expert equals the whole calculation on the other experts' ranges.
-- No route adds, edits or removes a question or an answer once the round opens, or writes ranges for anyone but the caller, who has to be an expert in an open round. The one exception is that deleting a study deletes them.
-- No route changes or deletes a closed study, or makes a coordinator one of their own study's experts.
-- The function that reads ranges gives them only to their expert, or after closing to the coordinator. The one that lists questions gives answers only to the coordinator. Results need a closed study, with no score for an expert but their own, and shifts are for its coordinator alone.
+- Each unknown is pooled from the ranges that were given for it, with the weights that are reported.
 
-The proofs cover calls that return, and take the library's store and sign-in on trust.
+**The reports**
 
-## What's checked or tested
+- The results are the method's figures for that study's stored questions, and for everyone on its panel who submitted. Each score is under its expert, and each unknown has its own pooled range.
+- The figures without an expert are those of the whole method on the other experts' ranges, and each shift is the new value minus the old.
+- A submission is saved with each range under the question that it was sent for. Reading an expert's ranges gives that expert's, under the same questions.
+- An expert in an open round is refused only if their ranges don't fit the questions. Everyone in a closed study may read its results, and its coordinator the shifts and each expert's ranges.
 
-That an expert's low < middle < high is checked whenever a range is read or made.
+**Every route, including any that's added later.** These are also checked at each change. Deleting a study that hasn't closed is the one way to remove what they protect, and it leaves no questions or ranges behind.
 
-The rest is only tested:
+- Only its coordinator changes a study or its questions, and they're never one of its experts.
+- A round opens only with a test and an unknown, and its questions and answers never change after that.
+- Ranges are written only by their expert, in an open round, with one for each question that its scale allows.
+- An expert who has submitted stays on the panel, and their ranges aren't removed.
+- A round closes only with two submissions or more, and a closed study is never changed or deleted.
+- A study doesn't grow past 50 experts or 200 questions.
 
-- The figures themselves. Scores and pooled values are compared with a separate 40-digit version of the method, and generated panels' pooled values are put back into a plain version of the blend.
-- That stored ranges, scores and pooled values are matched with the right questions and experts.
-- That no route gives a secret away by another path, such as a status, or mixes up two studies.
-- Crashes, disk faults, and requests that race with opening or closing.
+**Secrets**
+
+- Until a study closes, what an expert submitted makes no difference to anyone else's read of it, even to a refusal. Nor do the test answers, or which questions have one, to anyone's but the coordinator's.
+- After closing, the same holds for everyone but the coordinator, in every read but the results. Those give an expert the pooled ranges, and no score but their own.
+- Shifts are for the coordinator alone, and neither they nor the results can be read before closing.
+
+**Where the proofs stop**
+
+- They cover calls that return, so they don't rule out a panic, and they say nothing of timing. They take the library's store and sign-in on trust.
+- They say which values go into each formula, and not that the formulas are right.
+- Those about reports and secrets are about the functions that the routes call, and not the handlers or the JSON. Those about secrets cover the reads that src/secrets.stet lists, of the study that has the secret.
+- The rules on routes are about each change, and don't look at rows that an earlier release saved.
+
+## What's checked as it runs
+
+- An expert's low < middle < high, whenever a range is read or made, and that an answer on a log scale is above 0.
+- That a study has a test, and sheets that fit its questions, whenever its figures are worked out. The rules above are meant to ensure that, but it isn't proved from them.
+
+## What's only tested
+
+- The figures themselves. Scores and pooled values are compared with numbers from a separate 40-digit version of the method. Generated studies go through the routes, and their results and shifts are compared with the plain version in src/plain.tests.
+- That the handlers pass on what they're sent, and reply with what they're given, and that the other valid requests are accepted.
+- That no write, and no read of another study, gives a secret away, and that no route mixes up two studies.
+- That after closing, an expert learns nothing beyond the pool and their own score about an answer, another's ranges or who took part. Those two do hint at the rest (see NOTES.md).
+- Crashes, disk faults, and requests that race with opening, closing or removing an expert.
 - The largest study, of 50 experts and 200 questions. Its results take about 10 ms, and its shifts about 0.3 s.
