@@ -89,7 +89,7 @@ It's Cooke's classical model, with global weights and no cutoff.
 - A submission is saved with each range under the question that it was sent for. Reading an expert's ranges gives that expert's, under the same questions.
 - An expert in an open round is refused only if their ranges don't fit the questions. Everyone in a closed study may read its results, and its coordinator the shifts and each expert's ranges.
 
-**Every route, including any that's added later.** These are also checked at each change. Deleting a study that hasn't closed is the one way to remove what they protect, and it leaves no questions or ranges behind.
+**Every route, including any that's added later.** Deleting a study that hasn't closed is the one way to remove what they protect, and it leaves no questions or ranges behind.
 
 - Only its coordinator changes a study or its questions, and they're never one of its experts.
 - A round opens only with a test and an unknown, and its questions and answers never change after that.
@@ -113,6 +113,7 @@ It's Cooke's classical model, with global weights and no cutoff.
 
 ## What's checked as it runs
 
+- The rules in `State.rules`, at each change, though they're proved too.
 - An expert's low < middle < high, whenever a range is read or made, and that an answer on a log scale is above 0.
 - That a study has a test, and sheets that fit its questions, whenever its figures are worked out. The rules above are meant to ensure that, but it isn't proved from them.
 
