@@ -35,6 +35,28 @@ test "a closed study has each expert's score, and a pooled range for each unknow
   })
 }
 
+// Cy's weight is about 1e-24, so the figures are nearly Bo's. They come from a 420-digit reference.
+test "a vast range with almost no weight leaves the pooled range near the other's" with scenarios {
+  with_server(() => {
+    Scene { ann, bo, cy, study, .. } = draft_study()
+    for _ in 1..20 { _ = ask(ann, study, "How far did it sink?", 11.25) }
+    _ = ann.post("{study}/open", "")
+
+    var from_bo = List.filled_by(21, at => (5.0, F64(10 + at % 2 * 2), 15.0))
+    var from_cy = List.filled(21, (1.0, 2.0, 3.0))
+    from_bo[1] = (20.0, 40.0, 70.0)
+    from_cy[1] = (-1e18, 0.0, 1e18)
+    expect estimate(bo, study, from_bo).status() == 200
+    expect estimate(cy, study, from_cy).status() == 200
+    expect ann.post("{study}/close", "").status() == 200
+
+    results = ann.get("{study}/results")
+    expect is_near(results, "estimates.0.pooled.low", 19.9999763547)
+    expect is_near(results, "estimates.0.pooled.middle", 40.0)
+    expect is_near(results, "estimates.0.pooled.high", 70.0000236453)
+  })
+}
+
 test "after closing, only the coordinator sees others' ranges and scores" with scenarios {
   with_server(() => {
     Scene { ann, bo, cy, bo_id, study, .. } = closed_study()
