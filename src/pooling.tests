@@ -1,3 +1,5 @@
+import big { Integer }
+
 fn range(low: F64, middle: F64, high: F64) -> Range { Range { low, middle, high } }
 
 fn Pooled.values(self) -> List<F64> { [@low, @middle, @high] }
@@ -75,5 +77,61 @@ test "the blend has 5%, 50% and 95% below the pooled values" (
 
   for at, value in pool(scale, ranges, weights).values() {
     expect plain_probability(scale, ranges, weights, value).is_near([0.05, 0.5, 0.95][at], 1e-12)
+  }
+}
+
+// ## An exact version
+// Along a very long tail, a probability can be right to 16 digits when its value is far out. So
+// this checks the values themselves, in whole numbers of any size. It's for a linear scale, since a
+// log scale makes every tail short.
+
+// Returns the value as a whole number of 10ths of 2^-1200.
+fn exactly(value: F64) -> Integer {
+  (fraction, exponent) = value.frexp()
+  digits = Integer.from_float(fraction * 2.0.powi(53)) else panic("it's finite")
+  digits.shl(exponent - 53 + 1200).mul_int(10)
+}
+
+// How many percent over `level` each expert's probability is at `value`.
+fn exact_excesses(ranges: [Range], level: Int, value: F64) -> List<F64> {
+  all = ranges.flat_map(each => [each.low, each.high]).sorted_by(x => x)
+  (least, greatest) = (exactly(all[0]), exactly(all[all.size - 1]))
+  margin = greatest.sub(least).div_rem_floor(Integer.from_int(10))?.quotient else panic("by 10")
+  (levels, at) = ([0, 5, 50, 95, 100], exactly(value))
+
+  ranges.map(each => {
+    inner = [each.low, each.middle, each.high].map(x => exactly(x))
+    points = [least.sub(margin)] + inner + [greatest.add(margin)]
+    i = inner.count(point => point.compare(at) < 0)
+    width = points[i + 1].sub(points[i])
+    gained = at.sub(points[i]).mul_int(levels[i + 1] - levels[i])
+    gained.add(width.mul_int(levels[i] - level)).divide_to_float(width) else panic("it has a width")
+  })
+}
+
+// Returns 1 if the blend is over `level` at `value`, and -1 if it's under. It's 0 if changing the
+// weights in their 12th digit could make it either.
+fn exact_side(ranges: [Range], weights: [F64], level: Int, value: F64) -> Int {
+  excesses = exact_excesses(ranges, level, value)
+  terms = List.filled_by(ranges.size, expert => weights[expert] * excesses[expert])
+  doubt = 1e-12 * terms.sum(term => term.abs())
+  if terms.sum() > doubt { 1 } else if terms.sum() < -doubt { -1 } else { 0 }
+}
+
+type Smallness = Int where 0 <= it <= 260  // The least weight in a study is about 1e-260.
+
+test "a pooled value is right to 12 digits, however unequal the ranges and weights are" (
+  first: Range,
+  others: List<(Range, Smallness)>,
+) {
+  ranges = [first] + others.map(other => other.0)
+  says = [1.0] + others.map(other => 0.1.powi(other.1))
+  weights = says.map(say => say / says.sum())
+
+  for at, value in pool(:linear, ranges, weights).values() {
+    level = [5, 50, 95][at]
+    reach = 1e-12 * value.abs() + 1e-120  // An expert's values are over 1e-120 apart.
+    expect exact_side(ranges, weights, level, value - reach) <= 0
+    expect exact_side(ranges, weights, level, value + reach) >= 0
   }
 }
