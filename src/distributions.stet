@@ -74,19 +74,32 @@ pub fn Distribution.information(self) -> F64 {
   })
 }
 
-// The probability that the quantity is at most `value`, which has to be between the two ends.
-pub fn Distribution.probability_up_to(self, value: F64) -> F64 {
+// A probability in two parts: the percent that goes with the expert's low, middle or high, and the
+// rest, which may be negative. Along a very long interval, their sum would round the rest away.
+pub data Probability { percent: Int, rest: F64 }
+
+// The probability that the quantity is at most `value`, which has to be between the two ends. It's
+// measured from the nearer of the expert's values on either side.
+pub fn Distribution.probability_up_to(self, value: F64) -> Probability {
   Range { low, middle, high } = @range
-  if value <= low { return 0.05 - @probability_between(:up_to_low, value, low) }
-  if value <= middle {
-    return 0.5 - @probability_between(:low_to_middle, value, middle)
+  if value <= low {
+    return Probability { percent: 5, rest: -@probability_between(:up_to_low, value, low) }
   }
 
-  if value <= high {
-    return 0.95 - @probability_between(:middle_to_high, value, high)
+  if value > high {
+    return Probability { percent: 95, rest: @probability_between(:above_high, high, value) }
   }
 
-  0.95 + @probability_between(:above_high, high, value)
+  (interval, from, to, percent) = if value <= middle {
+    (Interval.low_to_middle, low, middle, 5)
+  } else {
+    (Interval.middle_to_high, middle, high, 50)
+  }
+
+  gained = @probability_between(interval, from, value)
+  if gained <= F64(interval.percent) / 200.0 { return Probability { percent, rest: gained } }
+  remaining = @probability_between(interval, value, to)
+  Probability { percent: percent + interval.percent, rest: -remaining }
 }
 
 // Both values are in `interval`.

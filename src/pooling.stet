@@ -2,7 +2,7 @@
 // their values, so experts who disagree give a wide range and not a narrow one between them.
 import json { Json }
 import math
-import ./distributions { Distribution, Scale, distributions }
+import ./distributions { Distribution, Probability, Scale, distributions }
 import ./ranges { Range }
 
 // The blend's 5th, 50th and 95th percentiles. Rounding could make two of them equal.
@@ -25,9 +25,9 @@ pub fn pool(scale: Scale, ranges: [Range], weights: [F64]) -> Pooled {
 
   blend = Blend(scale, ranges, weights)
   (least, most) = extremes(ranges)
-  low = blend.quantile(0.05, least.low, most.low)
-  middle = blend.quantile(0.5, max(low, least.middle), most.middle)
-  high = blend.quantile(0.95, max(middle, least.high), most.high)
+  low = blend.percentile(5, least.low, most.low)
+  middle = blend.percentile(50, max(low, least.middle), most.middle)
+  high = blend.percentile(95, max(middle, least.high), most.high)
   Pooled { low, middle, high }
 }
 
@@ -77,27 +77,38 @@ fn Blend.new(scale: Scale, ranges: [Range], weights: [F64]) -> Blend {
   Blend { scale, parts: distributions(scale, ranges), weights, corners }
 }
 
-fn Blend.probability_up_to(self, value: F64) -> F64 {
-  math.sum_of_pairs(@parts, @weights, (part, weight) => weight * part.probability_up_to(value))
+// How far the probability at `value` is over `level` percent. Each expert's is compared with the
+// level before they're added, since the differences can be far too small to show in a total.
+fn Blend.excess(self, level: Int, value: F64) -> F64 {
+  var total = math.ExactSum.new()
+  for expert, part in @parts {
+    Probability { percent, rest } = part.probability_up_to(value)
+    total.add(@weights[expert] * F64(percent - level) / 100.0)
+    total.add(@weights[expert] * rest)
+  }
+
+  total.value()
 }
 
-// Returns the value at which the probability reaches `level`, which is known to be between `from`
-// and `to`.
-fn Blend.quantile(self, level: F64, from: F64, to: F64) -> F64 {
+// Returns the value at which the probability reaches `level` percent, which is known to be between
+// `from` and `to`.
+fn Blend.percentile(self, level: Int, from: F64, to: F64) -> F64 {
   require from <= to
 
   claim from <= result <= to
 
   inner = @corners.filter(corner => from < corner < to)
-  at = inner.partition_point(corner => @probability_up_to(corner) < level)
+  at = inner.partition_point(corner => @excess(level, corner) < 0.0)
   below = if at == 0 { from } else { inner[at - 1] }
   above = if at == inner.size { to } else { inner[at] }
 
-  (at_below, at_above) = (@probability_up_to(below), @probability_up_to(above))
-  if level <= at_below { return below }
-  if level >= at_above { return above }
+  (short, over) = (-@excess(level, below), @excess(level, above))
+  if short <= 0.0 { return below }
+  if over <= 0.0 { return above }
+
+  // The farther corner may be so large that starting from it would lose all of the value's digits.
+  (nearer, gap) = if short <= over { (below, short) } else { (above, -over) }
 
   // Rounding can carry the value a last digit past the end.
-  share = (level - at_below) / (at_above - at_below)
-  @scale.advance(below, share * @scale.distance(below, above)).clamp(from, to)
+  @scale.advance(nearer, gap / (short + over) * @scale.distance(below, above)).clamp(from, to)
 }

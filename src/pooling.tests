@@ -23,6 +23,15 @@ test "an expert with no weight doesn't move the result" {
   expect pooled.values() == [0.0, 1.0, 2.0]
 }
 
+test "two camps of equal weight meet halfway, however long their tails are" {
+  camp = each(1..=12)
+  ranges = List.filled(camp, range(0.0, 1.0, 2.0))
+    + List.filled(camp, range(8.0, 9.0, 10.0))
+    + [range(-1e18, 0.0, 1e18)]
+  weights = List.filled(2 * camp, 0.5 / F64(camp)) + [1e-40]
+  expect pool(:linear, ranges, weights).middle.is_near(5.0, 1e-12)
+}
+
 test "the narrowest and widest ranges can be pooled" {
   start = each(1e-100, 1.0, 9e99)
   next = start.nextafter(1e100)
