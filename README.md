@@ -61,7 +61,7 @@ A study goes from `draft` to `open` to `closed`. Below, S stands for `/studies/:
 | `GET S/experts/:id/estimates` | coordinator | closed | That expert's ranges |
 | `GET /healthz` | anyone | | |
 
-A refusal is `{error, message}`, with a `field` if one is at fault. A write that repeats an `idempotency-key` header gets the first reply.
+A refusal is `{error, message}`, with a `field` if one is at fault. A write that repeats an `idempotency-key` header gets the first reply, for a day, even if its study has been deleted.
 
 ## The method
 
@@ -80,7 +80,7 @@ It's Cooke's classical model, with global weights and no cutoff.
 - Every pooled range has low ≤ middle ≤ high, and each of the three lies between the least and the greatest that the experts gave for it.
 - A test answer falls in exactly one of an expert's four intervals. Their four counts are of their own ranges against those questions' answers, and add up to the number of tests.
 - What the experts say about the unknowns has no effect on any score or weight.
-- Each unknown is pooled from the ranges that were given for it, with the weights that are reported.
+- The pooling of each unknown is given the ranges for that question, and the weights that are reported.
 
 **The reports**
 
@@ -89,9 +89,9 @@ It's Cooke's classical model, with global weights and no cutoff.
 - A submission is saved with each range under the question that it was sent for. Reading an expert's ranges gives that expert's, under the same questions.
 - An expert in an open round is refused only if their ranges don't fit the questions. Everyone in a closed study may read its results, and its coordinator the shifts and each expert's ranges.
 
-**Every route, including any that's added later.** Deleting a study that hasn't closed is the one way to remove what they protect, and it leaves no questions or ranges behind.
+**Every route, including any that's added later.** Deleting a study that hasn't closed is the one way to remove what they protect, and it leaves no questions or ranges in the tables. Copies can stay in the data's files and in kept replies (see NOTES.md).
 
-- Only its coordinator changes a study or its questions, and they're never one of its experts.
+- Only its coordinator changes a study or its questions, and their account is never one of its experts. Nothing stops a person from having two accounts.
 - A round opens only with a test and an unknown, and its questions and answers never change after that.
 - Ranges are written only by their expert, in an open round, with one for each question that its scale allows.
 - An expert who has submitted stays on the panel, and their ranges aren't removed.
@@ -101,13 +101,13 @@ It's Cooke's classical model, with global weights and no cutoff.
 **Secrets**
 
 - Until a study closes, what an expert submitted makes no difference to anyone else's read of it, even to a refusal. Nor do the test answers, or which questions have one, to anyone's but the coordinator's.
-- After closing, the same holds for everyone but the coordinator, in every read but the results. Those give an expert the pooled ranges, and no score but their own.
+- After closing, the same holds for everyone but the coordinator, in every read but the results. Those give an expert the pooled ranges, and no score but their own. In a small study, that can be enough to work out another's ranges or a test answer exactly (see NOTES.md).
 - Shifts are for the coordinator alone, and neither they nor the results can be read before closing.
 
 **Where the proofs stop**
 
 - They cover calls that return, so they don't rule out a panic, and they say nothing of timing. They take the library's store and sign-in on trust.
-- They say which values go into each formula, and not that the formulas are right.
+- They don't say how a calibration, an information score, a weight or a pooled value is worked out. Code that ignored the weights, or used another expert's information, would still pass them.
 - Those about reports and secrets are about the functions that the routes call, and not the handlers or the JSON. Those about secrets cover the reads that src/secrets.stet lists, of the study that has the secret.
 - The rules on routes are about each change, and don't look at rows that an earlier release saved.
 
@@ -119,9 +119,9 @@ It's Cooke's classical model, with global weights and no cutoff.
 
 ## What's only tested
 
-- The figures themselves. Scores and pooled values are compared with numbers from a separate 40-digit version of the method. Generated studies go through the routes, and their results and shifts are compared with the plain version in src/plain.tests.
+- The figures themselves. Scores and pooled values are compared with numbers from a separate 40-digit version of the method. Generated studies go through the routes, and their results and shifts are compared with the plain version in src/plain.tests. On a linear scale, pooled values are checked to 12 digits against exact arithmetic, for ranges and weights of any size. Nothing has been compared with published software.
 - That the handlers pass on what they're sent, and reply with what they're given, and that the other valid requests are accepted.
 - That no write, and no read of another study, gives a secret away, and that no route mixes up two studies.
-- That after closing, an expert learns nothing beyond the pool and their own score about an answer, another's ranges or who took part. Those two do hint at the rest (see NOTES.md).
+- That after closing, an expert learns nothing beyond the pool and their own score about an answer, another's ranges or who took part.
 - Crashes, disk faults, and requests that race with opening, closing or removing an expert.
-- The largest study, of 50 experts and 200 questions. Its results take about 10 ms, and its shifts about 0.3 s.
+- The largest study, of 50 experts and 200 questions. Its results take about 30 ms, and its shifts up to a second.
