@@ -73,6 +73,15 @@ It's Cooke's classical model, with global weights and no cutoff.
 - **Weight** is calibration times information, as a share of the panel's total.
 - **The pooled range** is the 5th, 50th and 95th percentiles of the weighted average of the distributions.
 
+## Limits
+
+- **A range has no least width,** as in the classical model. One needle-thin range can win an expert nearly all of the weight, even if it misses.
+- **There's no cutoff yet.** An expert who missed every test keeps a tiny weight, and can still move a pooled value with a vast range. The shifts show it.
+- **Members are trusted not to fill the server.** Everything is in memory, and one member's quotas allow 1.6 GB of questions, which nobody else can delete. Once it's full, submissions get 507.
+- **A coordinator is trusted not to take part under a second account,** with which the answers would win them most of the weight. Nothing verifies a name, and one can look just like another.
+- **Deleting a study doesn't erase it at once.** Its rows go, but can stay in the data's files for a day. So can the kept replies to writes that had an `idempotency-key`, which give a caller back the question or ranges that they sent.
+- **Results are worked out on request, and aren't stored.** A release that mends wrong arithmetic changes closed studies' figures too. A change of method must never reach a study that has closed.
+
 ## What's proved
 
 **The method**
@@ -89,7 +98,7 @@ It's Cooke's classical model, with global weights and no cutoff.
 - A submission is saved with each range under the question that it was sent for. Reading an expert's ranges gives that expert's, under the same questions.
 - An expert in an open round is refused only if their ranges don't fit the questions. Everyone in a closed study may read its results, and its coordinator the shifts and each expert's ranges.
 
-**Every route, including any that's added later.** Deleting a study that hasn't closed is the one way to remove what they protect, and it leaves no questions or ranges in the tables. Copies can stay in the data's files and in kept replies (see NOTES.md).
+**Every route, including any that's added later.** Deleting a study that hasn't closed is the one way to remove what they protect, and it leaves no questions or ranges in the tables. Copies can stay in the data's files and in kept replies (see Limits).
 
 - Only its coordinator changes a study or its questions, and their account is never one of its experts. Nothing stops a person from having two accounts.
 - A round opens only with a test and an unknown, and its questions and answers never change after that.
