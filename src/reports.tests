@@ -12,6 +12,12 @@ fn is_near(reply: Reply, path: Str, expected: F64) -> Bool {
   reply.json_at(path).to_float() is some(found) and found.is_near(expected, 1e-9)
 }
 
+fn six_places(reply: Reply, path: Str) -> Text { json.decode<F64>(reply.json_at(path)).to_fixed(6) }
+
+fn first_pooled(results: Reply) -> Text {
+  ["low", "middle", "high"].map(name => six_places(results, "estimates.0.pooled.{name}")).join(", ")
+}
+
 // The figures come from the same reference as those in panel.tests.
 test "a closed study has each expert's score, and a pooled range for each unknown" with scenarios {
   with_server(() => {
@@ -67,6 +73,57 @@ test "after closing, only the coordinator sees others' ranges and scores" with s
     expect own.json_at("scores") == "[{whole.json_at("scores.1")}]"
     expect own.json_at("estimates") == whole.json_at("estimates")
     expect not cy.get("{study}/questions").body.contains("answer")
+  })
+}
+
+// Closes a study of two questions, and returns each of Cy's reads of it, without its ids.
+fn reads_by_cy(scene: Scene, answers: [F64?], from_bo: [(F64, F64, F64)]) -> List<Text> {
+  Scene { ann, bo, cy, .. } = scene
+  study = create_study(ann)
+  (bo_id, cy_id) = (invite(ann, study, bo), invite(ann, study, cy))
+  first = ask(ann, study, "How far?", answers[0])
+  second = ask(ann, study, "How fast?", answers[1])
+  expect ann.post("{study}/open", "").status() == 200
+  expect estimate(bo, study, from_bo).status() == 200
+  expect estimate(cy, study, [(1.0, 3.0, 9.0), (5.0, 15.0, 30.0)]).status() == 200
+  study_id = ann.post("{study}/close", "").text_at("id")
+
+  var paths: List<Text> = [study]
+  for part in ["questions", "experts", "estimates", "results", "shifts"] {
+    paths.push("{study}/{part}")
+  }
+
+  for id in [bo_id, cy_id] { paths.push("{study}/experts/{id}/estimates") }
+
+  var seen = paths.map(path => cy.get(path)).map(reply => "{reply.status()} {reply.body}")
+  seen.push(cy.get("/studies").json_at("studies.0"))
+  seen.map(text => text.replace(study_id, "S").replace(first, "Q1").replace(second, "Q2"))
+}
+
+test "two closed studies with different secrets read the same to an expert" with scenarios {
+  with_server(() => {
+    scene = draft_study()
+    one = reads_by_cy(scene, [11.25, none], [(2.0, 4.0, 8.0), (20.0, 40.0, 70.0)])
+    other = reads_by_cy(scene, [none, 12.0], [(100.0, 200.0, 300.0); 2])
+    for at, seen in one { expect seen == other[at] }
+  })
+}
+
+test "an expert isn't shown a pooled range that is another's sealed one" with scenarios {
+  with_server(() => {
+    Scene { ann, bo, cy, study, .. } = draft_study()
+    for _ in 1..10 { _ = ask(ann, study, "How far did it sink?", 11.25) }
+    _ = ann.post("{study}/open", "")
+
+    // Bo is well calibrated, and Cy misses all ten tests.
+    var from_bo = List.filled_by(11, at => (5.0, F64(10 + at % 2 * 2), 15.0))
+    from_bo[1] = (20.0, 40.0, 70.0)
+    expect estimate(bo, study, from_bo).status() == 200
+    expect estimate(cy, study, [(1.0, 3.0, 9.0); 11]).status() == 200
+    expect ann.post("{study}/close", "").status() == 200
+
+    expect first_pooled(ann.get("{study}/results")) == "20.000000, 40.000000, 70.000000"
+    expect refusal(cy.get("{study}/results")) == "403 not_coordinator"
   })
 }
 
