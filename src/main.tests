@@ -92,29 +92,40 @@ test "an expert can't tell which questions are tests while the round is open" wi
   })
 }
 
-// After closing, an expert is meant to learn the pooled ranges and their own score. So each of
-// these secrets is chosen to leave those exactly the same, and nothing else may give it away.
-test "after closing, an expert can't tell where in an interval the answer was" with scenarios {
+test "after closing, an expert can't tell a question's answer, or if it had one" with scenarios {
+  other = each(
+    `{"text":"How deep?","answer":14}`,
+    `{"text":"How deep?","answer":-500}`,
+    `{"text":"How deep?"}`,
+  )
+
   two_worlds.run(with_server, worlds => {
     Scene { ann, bo, cy, study, test_id, .. } = draft_study()
     silent = sign_up("di")
     _ = invite(ann, study, silent)
+    _ = ask(ann, study, "How far did it sink in 2011?", 2.5)
     path = "{study}/questions/{test_id}"
     _ = worlds.secretly_either(
       owner: ann,
       outsiders: [bo, silent],
       () => ann.put(path, `{"text":"How deep?","answer":11.25}`),
-      () => ann.put(path, `{"text":"How deep?","answer":14}`),
+      () => ann.put(path, other),
     )
 
     expect ann.post("{study}/open", "").status() == 200
-    expect estimate(bo, study, bo_ranges).status() == 200
-    expect estimate(cy, study, cy_ranges).status() == 200
+    expect estimate(bo, study, [bo_ranges[0], bo_ranges[1], (1.0, 2.0, 3.0)]).status() == 200
+    expect estimate(cy, study, [cy_ranges[0], cy_ranges[1], (1.0, 2.0, 3.0)]).status() == 200
     close_for([bo, silent], ann, study, test_id)
   })
 }
 
-test "after closing, an expert can't tell what another said, beyond the pool" with scenarios {
+test "after closing, an expert can't tell what another said" with scenarios {
+  // The first leaves the coordinator's results the same, and the second moves every figure.
+  other = each(
+    [(-9.0, 0.0, 5.0), (20.0, 28.0, 30.0), (20.0, 40.0, 60.0)],
+    [(11.0, 11.5, 12.0), (300.0, 400.0, 500.0), (10.0, 11.0, 11.5)],
+  )
+
   two_worlds.run(with_server, worlds => {
     Scene { ann, bo, cy, study, test_id, .. } = draft_study()
     silent = sign_up("di")
@@ -124,12 +135,11 @@ test "after closing, an expert can't tell what another said, beyond the pool" wi
     close_guess = (10.0, 11.0, 12.0)
     expect estimate(bo, study, [close_guess, (0.0, 50.0, 100.0), close_guess]).status() == 200
 
-    // Cy's two tests trade places. Cy has so little weight that no pooled value is from 20 to 30.
     _ = worlds.secretly_either(
       owner: cy,
       outsiders: [bo, silent],
       () => estimate(cy, study, [(20.0, 40.0, 60.0), (20.0, 22.0, 30.0), (-9.0, 0.0, 5.0)]),
-      () => estimate(cy, study, [(-9.0, 0.0, 5.0), (20.0, 28.0, 30.0), (20.0, 40.0, 60.0)]),
+      () => estimate(cy, study, other),
     )
 
     close_for([bo, silent], ann, study, test_id)

@@ -47,7 +47,7 @@ inline fn look_alike(
 }
 
 // What an expert submitted makes no difference to anyone else's read of the study, except for the
-// coordinator's reads and the results once it has closed.
+// coordinator's once it has closed. Only the coordinator can tell whether they submitted at all.
 pub fn sheet_is_secret(
   state: State,
   caller: SignedIn<Text>,
@@ -59,9 +59,11 @@ pub fn sheet_is_secret(
   claim result
 
   study = state.studies.get(study_id) else return proof_only(true)
-  is_unsealed = study.phase == :closed and (caller.id == study.coordinator or asked is :results)
+  is_unsealed = study.phase == :closed and caller.id == study.coordinator
   if caller.id == expert_id or is_unsealed { return proof_only(true) }
-  if not state.sheets.has((study_id, expert_id)) { return proof_only(true) }
+  if caller.id == study.coordinator and not state.sheets.has((study_id, expert_id)) {
+    return proof_only(true)
+  }
 
   var other = copy state
 
@@ -71,7 +73,7 @@ pub fn sheet_is_secret(
 }
 
 // A question's answer, and whether it has one, make no difference to any read of the study by
-// anyone but its coordinator, except for the results once it has closed.
+// anyone but its coordinator, in any phase.
 pub fn answer_is_secret(
   state: State,
   caller: SignedIn<Text>,
@@ -84,8 +86,7 @@ pub fn answer_is_secret(
 
   study = state.studies.get(study_id) else return proof_only(true)
   question = state.questions.get((study_id, question_id)) else return proof_only(true)
-  is_unsealed = study.phase == :closed and asked is :results
-  if caller.id == study.coordinator or is_unsealed { return proof_only(true) }
+  if caller.id == study.coordinator { return proof_only(true) }
   if other_quantity.scale != question.quantity.scale { return proof_only(true) }
 
   var other = copy state
