@@ -2,7 +2,7 @@
 
 An HTTP service that pools experts' sealed ranges for unknown quantities, weighting each expert by how well their ranges captured answers that the study already knew.
 
-A coordinator writes the questions, some of them tests with known answers, and invites experts. Once the round opens, each expert privately gives a low, a middle and a high value for every question: their 5th, 50th and 95th percentiles. Closing the round gives the scores, the pooled ranges, and how those shift when any one expert is removed.
+A coordinator writes the questions, some of them tests with known answers, and invites experts. Once the round opens, each expert privately gives a low, a middle and a high value for every question: their 5th, 50th and 95th percentiles. Closing the round gives the coordinator the scores, the pooled ranges, and how those shift when any one expert is removed. The coordinator chooses what to pass on, since exact figures can give away a test answer or an expert's ranges.
 
 ## Run it
 
@@ -56,7 +56,7 @@ A study goes from `draft` to `open` to `closed`. Below, S stands for `/studies/:
 | `PUT S/estimates` | expert | open | `{ranges: {QUESTION_ID: {low, middle, high}}}`, for every question. It replaces the last |
 | `GET S/estimates` | expert | | Their own ranges |
 | `POST S/close` | coordinator | open | Needs two submissions, and is final |
-| `GET S/results` | coordinator, expert | closed | `scores`, and `estimates` for the unknowns. An expert gets only their own score |
+| `GET S/results` | coordinator | closed | `scores`, and `estimates` for the unknowns |
 | `GET S/shifts` | coordinator | closed | For each expert, the scores and estimates without them. A `shift` is the new value minus the old |
 | `GET S/experts/:id/estimates` | coordinator | closed | That expert's ranges |
 | `GET /healthz` | anyone | | |
@@ -96,7 +96,7 @@ It's Cooke's classical model, with global weights and no cutoff.
 - The results are the method's figures for that study's stored questions, and for everyone on its panel who submitted. Each score is under its expert, and each unknown has its own pooled range.
 - The figures without an expert are those of the whole method on the other experts' ranges, and each shift is the new value minus the old.
 - A submission is saved with each range under the question that it was sent for. Reading an expert's ranges gives that expert's, under the same questions.
-- An expert in an open round is refused only if their ranges don't fit the questions. Everyone in a closed study may read its results, and its coordinator the shifts and each expert's ranges.
+- An expert in an open round is refused only if their ranges don't fit the questions. A closed study's coordinator may read its results, its shifts and each expert's ranges.
 
 **Every route, including any that's added later.** Deleting a study that hasn't closed is the one way to remove what they protect, and it leaves no questions or ranges in the tables. Copies can stay in the data's files and in kept replies (see Limits).
 
@@ -109,9 +109,9 @@ It's Cooke's classical model, with global weights and no cutoff.
 
 **Secrets**
 
-- Until a study closes, what an expert submitted makes no difference to anyone else's read of it, even to a refusal. Nor do the test answers, or which questions have one, to anyone's but the coordinator's.
-- After closing, the same holds for everyone but the coordinator, in every read but the results. Those give an expert the pooled ranges, and no score but their own. In a small study, that can be enough to work out another's ranges or a test answer exactly (see NOTES.md).
-- Shifts are for the coordinator alone, and neither they nor the results can be read before closing.
+- What an expert submitted makes no difference to another expert's read of the study, even to a refusal, and even after closing. Until closing, it makes none to the coordinator's.
+- The test answers, and which questions have one, make no difference to anyone's read of the study but the coordinator's, in any phase.
+- Results and shifts are for the coordinator alone, and can't be read before closing.
 
 **Where the proofs stop**
 
@@ -131,6 +131,6 @@ It's Cooke's classical model, with global weights and no cutoff.
 - The figures themselves. Scores and pooled values are compared with numbers from a separate 40-digit version of the method. Generated studies go through the routes, and their results and shifts are compared with the plain version in src/plain.tests. On a linear scale, pooled values are checked to 12 digits against exact arithmetic, for ranges and weights of any size. Nothing has been compared with published software.
 - That the handlers pass on what they're sent, and reply with what they're given, and that the other valid requests are accepted.
 - That no write, and no read of another study, gives a secret away, and that no route mixes up two studies.
-- That after closing, an expert learns nothing beyond the pool and their own score about an answer, another's ranges or who took part.
+- That an expert can't tell who else was invited.
 - Crashes, disk faults, and requests that race with opening, closing or removing an expert.
 - The largest study, of 50 experts and 200 questions. Its results take about 30 ms, and its shifts up to a second.

@@ -9,7 +9,7 @@ spec fn State.is_part_of(self, user_id: Str, study_id: Str) -> Bool {
     and (study.coordinator == user_id or study.experts.has(user_id))
 }
 
-// Whether they may see everyone's ranges.
+// Whether they may see everyone's ranges, and the figures that come from them.
 spec fn State.may_unseal(self, user_id: Str, study_id: Str) -> Bool {
   @studies.row(study_id) is some(study) and study.phase == :closed and study.coordinator == user_id
 }
@@ -176,42 +176,28 @@ spec fn is_sheet_of(ranges: Map<Text, Range>, sheet: Sheet, questions: [(Text, Q
 
 // ## Results
 
+// Any figure here or in `removals` can give a secret away. An expert's own score depends on the
+// test answers, and a pooled range on the others' ranges.
 pub fn State.results(self, caller: SignedIn<Text>, study_id: Str) -> Results {
-  claim succeeds == (@is_part_of(caller.id, study_id) and @studies.row(study_id)?.phase == :closed)
-
-  // They're the results of what this study closed with.
+  claim succeeds == @may_unseal(caller.id, study_id)
   claim if succeeds and @studies.row(study_id) is some(study) {
-    whole = @record_of(study_id, study).results()
-    own = whole.scores.filter(scored => scored.expert.id == caller.id)
-    identical(result.estimates, whole.estimates)
-      and identical(result.scores, if study.coordinator == caller.id { whole.scores } else { own })
+    identical(result, @record_of(study_id, study).results())
   }
 
-  // An expert sees no score but their own.
-  claim if succeeds and @studies.row(study_id)?.coordinator != caller.id {
-    every scored in result.scores { scored.expert.id == caller.id }
-  }
-
-  study = @study_for(caller.id, study_id)
-  var results = @unseal(study_id, study).results()
-  if study.coordinator != caller.id {
-    results.scores.retain(scored => scored.expert.id == caller.id)
-  }
-
-  results
+  @unseal(caller.id, study_id).results()
 }
 
 pub fn State.removals(self, caller: SignedIn<Text>, study_id: Str) -> List<Removal> {
-  // These can give away an expert's ranges. With two experts, each removal leaves the other's.
   claim succeeds == @may_unseal(caller.id, study_id)
   claim if succeeds and @studies.row(study_id) is some(study) {
     identical(result, @record_of(study_id, study).removals())
   }
 
-  @unseal(study_id, @coordinated_by(caller.id, study_id)).removals()
+  @unseal(caller.id, study_id).removals()
 }
 
-fn State.unseal(self, study_id: Str, study: Study) -> Record {
+fn State.unseal(self, user_id: Str, study_id: Str) -> Record {
+  study = @coordinated_by(user_id, study_id)
   study.check_is_closed()
   @record_of(study_id, study)
 }

@@ -168,13 +168,13 @@ test "after closing, an expert can't tell who the others were" with scenarios {
   })
 }
 
-// Closes the round, and has each expert read the results and try the writes that no longer work.
+// Closes the round, and has each expert try the results and the writes that no longer work.
 fn close_for(experts: [TestClient], coordinator: TestClient, study: Str, question_id: Str) {
   expect coordinator.post("{study}/close", "").status() == 200
   first_id = coordinator.get("{study}/experts").text_at("experts.0.id")
   for expert in experts {
     expect refusal(expert.delete("{study}/experts/{first_id}")) == "403 not_coordinator"
-    expect expert.get("{study}/results").int_at("estimates.size") == 1
+    expect refusal(expert.get("{study}/results")) == "403 not_coordinator"
     expect estimate(expert, study, bo_ranges).status() == 409
     try_refused_writes(expert, study, question_id)
   }

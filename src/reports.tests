@@ -41,6 +41,28 @@ test "a closed study has each expert's score, and a pooled range for each unknow
   })
 }
 
+test "README's example gives its results to the coordinator alone" with scenarios {
+  with_server(() => {
+    Scene { ann, bo, cy, study, .. } = open_study()
+    from_cy = [(1.0, 3.0, 9.0), (5.0, 15.0, 30.0)]
+    expect estimate(bo, study, [(9.0, 11.0, 14.0), (20.0, 40.0, 70.0)]).status() == 200
+    expect estimate(cy, study, from_cy).status() == 200
+    expect ann.post("{study}/close", "").status() == 200
+
+    results = ann.get("{study}/results")
+    expect six_places(results, "scores.0.weight") == "0.902908"
+    expect six_places(results, "scores.1.weight") == "0.097092"
+    expect first_pooled(results) == "9.868936, 37.809217, 69.694021"
+
+    for expert in [bo, cy] {
+      expect refusal(expert.get("{study}/results")) == "403 not_coordinator"
+    }
+
+    expect sign_up("di").get("{study}/results").status() == 404
+    expect cy.get("{study}/estimates").body == estimates_body(cy, study, from_cy)
+  })
+}
+
 // Cy's weight is about 1e-24, so the figures are nearly Bo's. They come from a 420-digit reference.
 test "a vast range with almost no weight leaves the pooled range near the other's" with scenarios {
   with_server(() => {
@@ -63,15 +85,12 @@ test "a vast range with almost no weight leaves the pooled range near the other'
   })
 }
 
-test "after closing, only the coordinator sees others' ranges and scores" with scenarios {
+test "after closing, only the coordinator sees the results and others' ranges" with scenarios {
   with_server(() => {
     Scene { ann, bo, cy, bo_id, study, .. } = closed_study()
     expect ann.get("{study}/experts/{bo_id}/estimates").body == estimates_body(bo, study, bo_ranges)
     expect cy.get("{study}/experts/{bo_id}/estimates").status() == 403
-
-    (whole, own) = (ann.get("{study}/results"), cy.get("{study}/results"))
-    expect own.json_at("scores") == "[{whole.json_at("scores.1")}]"
-    expect own.json_at("estimates") == whole.json_at("estimates")
+    expect refusal(cy.get("{study}/results")) == "403 not_coordinator"
     expect not cy.get("{study}/questions").body.contains("answer")
   })
 }
@@ -131,9 +150,16 @@ test "there are no results until the coordinator closes the round" with scenario
   with_server(() => {
     Scene { ann, bo, study, .. } = answered_study()
     expect refusal(bo.post("{study}/close", "")) == "403 not_coordinator"
-    for member in [ann, bo] {
-      expect refusal(member.get("{study}/results")) == "409 sealed"
-    }
+    expect refusal(ann.get("{study}/results")) == "409 sealed"
+    expect refusal(bo.get("{study}/results")) == "403 not_coordinator"
+  })
+}
+
+test "a draft has no results" with scenarios {
+  with_server(() => {
+    Scene { ann, bo, study, .. } = draft_study()
+    expect refusal(ann.get("{study}/results")) == "409 sealed"
+    expect refusal(bo.get("{study}/results")) == "403 not_coordinator"
   })
 }
 
@@ -153,7 +179,7 @@ test "closing takes two submissions, and leaves out anyone who gave none" with s
     results = ann.get("{study}/results")
     expect results.int_at("scores.size") == 2 and results.text_at("scores.1.expert.name") == "di"
     expect is_near(results, "scores.1.weight", 0.474151922495)
-    expect bo.get("{study}/results").int_at("scores.size") == 0
+    expect refusal(bo.get("{study}/results")) == "403 not_coordinator"
   })
 }
 
@@ -346,9 +372,7 @@ fn check_study(asked: [Asked], silent: Silent) {
 
   expect shifts.int_at("shifts.size") == counted.size
   for at, expert in counted {
-    own = clients[expert].get("{study}/results")
-    expect own.json_at("scores") == "[{results.json_at("scores.{at}")}]"
-    expect own.json_at("estimates") == results.json_at("estimates")
+    expect refusal(clients[expert].get("{study}/results")) == "403 not_coordinator"
     expect ann.get("{study}/experts/{expert_ids[expert]}/estimates").body == sent[expert]
 
     others = counted.filter(other => other != expert)

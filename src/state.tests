@@ -185,7 +185,7 @@ test "the largest study has results even if everyone misses every test" {
     state.sheets.put(("s", id), sheet_from(List.filled(max_questions, low)))
   }
 
-  results = state.unseal("s", state.study_for("ann", "s")).results()
+  results = state.unseal("ann", "s").results()
   weights = results.scores.map(scored => scored.score.value.weight)
   expect results.scores.all(scored => scored.score.value.intervals.up_to_low == max_questions - 1)
   expect weights.all(weight => weight > 0.0) and weights.sum().is_near(1.0, 1e-12)
