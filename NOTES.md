@@ -33,4 +33,6 @@ None.
 - An invited expert who gave no ranges is left out of the scores and shifts.
 - To anyone who isn't part of a study, it gets 404, as if it didn't exist.
 - An invitation needs no acceptance, and an expert isn't told who the others are.
+- While a join code is set, it's checked before the name and the password. A `code` that isn't text, or isn't in a body that can be read, counts as missing.
+- A join code's length is in Unicode characters, and spaces at its ends are part of it.
 - A member can have any free name that has no @. A coordinator should ask each expert for theirs. Accounts can't be deleted.

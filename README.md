@@ -11,12 +11,14 @@ A coordinator writes the questions, some of them tests with known answers, and i
 
 It listens on 127.0.0.1:8080 and keeps its data in data/. Set `HOST`, `PORT` or `DATA` to change those, and `HOSTS` to the names that it's called by.
 
+**Set `JOIN_CODE` on any server that strangers can reach,** or anyone can join and fill it. Pass the code to the people you trust, who need it only to join. It has to have at least 16 characters, or the server won't start. Wrong guesses aren't limited, so make it random, as with `openssl rand -hex 16`. To change it, restart with another. Accounts that already exist keep working, whoever made them.
+
 This runs a tiny study, from another shell. A real one should have ten or more tests, since a few say little about an expert.
 
 ```sh
 call() { curl -s -X "$2" "127.0.0.1:8080$3" -H "Authorization: Bearer $1" ${4:+--json "$4"}; echo; }
 field() { sed "s/.*\"$1\":\"\([^\"]*\)\".*/\1/"; }
-account() { curl -s 127.0.0.1:8080/join -d "name=$1&password=a+long+password" | field token; }
+account() { curl -s 127.0.0.1:8080/join -d "name=$1&password=a+long+password" --data-urlencode "code=$JOIN_CODE" | field token; }
 ann=$(account ann) bo=$(account bo) cy=$(account cy)
 
 study=/studies/$(call $ann POST /studies '{"title":"Sinking land in Jakarta"}' | field id)
@@ -40,7 +42,8 @@ A study goes from `draft` to `open` to `closed`. Below, S stands for `/studies/:
 
 | Route | Who | When | Body or reply |
 |-|-|-|-|
-| `POST /join`, `POST /login` | anyone | | `{name, password}`. Send the reply's `token` as a bearer token |
+| `POST /join` | anyone, with the join code if one is set | | `{name, password, code?}`, as JSON or a form. A missing or wrong code gets 403 `wrong_code`. Send the reply's `token` as a bearer token |
+| `POST /login` | anyone | | `{name, password}`. The reply has a new `token` |
 | `POST /logout` | any member | | |
 | `POST /studies` | any member | | `{title}`. The caller is its coordinator |
 | `GET /studies` | any member | | Their studies, newest first. Takes `limit`, and the last page's `next` as `from` |
@@ -132,5 +135,6 @@ It's Cooke's classical model, with global weights and no cutoff.
 - That the handlers pass on what they're sent, and reply with what they're given, and that the other valid requests are accepted.
 - That no write, and no read of another study, gives a secret away, and that no route mixes up two studies.
 - That an expert can't tell who else was invited.
+- That joining needs the code, that a short one stops the server, and that the code reaches no reply, log or file.
 - Crashes, disk faults, and requests that race with opening, closing or removing an expert.
 - The largest study, of 50 experts and 200 questions. Its results take about 30 ms, and its shifts up to a second.

@@ -8,3 +8,5 @@ limits src/main.stet
   may edit ($DATA or data) including $MORE_DATA
   // A change that skipped its proof would be left out of what README.md calls proved.
   nobody may use saved_state.Tx.skip_proof
+  // This keeps the join code out of replies, the log and the data.
+  only src/join_codes may use settings.Secret.expose

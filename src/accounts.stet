@@ -1,9 +1,11 @@
 // Signing up, logging in and logging out. Anyone with an account may coordinate a study, or be
 // invited to one as an expert.
 import error
+import settings
 import server/http { Anyone, NoLimit, Request, Response, SignedIn }
 import server/members
 import server/verbs { Verbs }
+import ./join_codes { JoinCode }
 import ./state { database }
 
 pub fn add_routes(edit router: http.Router<Text>) {
@@ -16,8 +18,13 @@ pub fn add_routes(edit router: http.Router<Text>) {
   })
 }
 
-// server/members limits the rate of these two itself.
+// server/members limits the rate of sign-ups and logins itself. A wrong code never reaches it.
 fn join(_: Anyone<NoLimit>, request: Request) -> Response {
+  // This comes first, so that a stranger learns nothing about a name.
+  if not settings.Given<JoinCode>.get().admits(request) {
+    fail error.with_field(error.forbidden("is missing or wrong", code: "wrong_code"), "code")
+  }
+
   // Nothing here can confirm an email address, and an unconfirmed one can't be found to invite.
   if members.login_in(request, "name").name.has('@') {
     fail error.with_field(error.bad_request("can't have an @", code: "bad_name"), "name")

@@ -1,0 +1,166 @@
+import json
+import server/scenarios {
+  Reply, anonymous, checkpoint, count_writes_containing, run_command, send_sigterm, start,
+}
+import ./main
+import ./scenes { refusal, with_server }
+
+const join_code = "north-jakarta-2027"
+
+fn with_join_code(scene: fn()) {
+  scenarios.run(main.main, settings: ["JOIN_CODE={join_code}"], scene)
+}
+
+type Encoding = json | form
+data Joining is json.Json { name: Text, password: Text, code: Text? }
+
+fn join_as(name: Str, code: Text?, encoding: Encoding = :json) -> Reply {
+  if encoding == :json {
+    body = json.encode(Joining { name, password: "a long password", code })
+    return anonymous().post("/join", body)
+  }
+
+  var form = "name={name}&password=a+long+password"
+  if code is some(text) { form.add("&code={text.percent_encode()}") }
+  anonymous().post("/join", form, :form)
+}
+
+fn log_in_as(name: Str) -> Reply {
+  anonymous().post("/login", "name={name}&password=a+long+password", :form)
+}
+
+fn is_wrong_code(reply: Reply) -> Bool {
+  refusal(reply) == "403 wrong_code" and reply.text_at("field") == "code"
+}
+
+test "joining takes the exact code, in JSON or in a form" with scenarios {
+  wrong: List<Text?> = [
+    none,
+    "",
+    "North-Jakarta-2027",
+    "north-jakarta-20270",
+    "north-jakarta-202",
+    " north-jakarta-2027",
+    "north-jakarta-2027\n",
+    "north-jakarta-2027\u{0}",
+  ]
+
+  with_join_code(() => {
+    for code in wrong {
+      for encoding in Encoding.all { expect is_wrong_code(join_as("dee", code, encoding)) }
+    }
+
+    expect log_in_as("dee").status() == 401
+    expect join_as("dee", join_code, :json).status() == 200
+    expect join_as("eli", join_code, :form).status() == 200
+    for name in ["dee", "eli"] { expect log_in_as(name).status() == 200 }
+  })
+}
+
+test "no edit of the code is accepted" (kept: u8, added: Text, encoding: Encoding) with scenarios {
+  code = join_code.first_bytes(kept) + added
+  with_join_code(() => {
+    expect join_as("dee", code, encoding).status() == if code == join_code { 200 } else { 403 }
+  })
+}
+
+test "a body with no code that can be read is refused like a wrong code" with scenarios {
+  with_join_code(() => {
+    for code in ["null", "true", "7", `{}`, `["north-jakarta-2027"]`] {
+      body = `{"name":"dee","password":"a long password","code":` + code + "}"
+      expect is_wrong_code(anonymous().post("/join", body))
+    }
+
+    for body in ["", "[]", `{"name":`] { expect is_wrong_code(anonymous().post("/join", body)) }
+    expect log_in_as("dee").status() == 401
+  })
+}
+
+test "only someone with the code is told that a name is taken or bad" with scenarios {
+  with_join_code(() => {
+    expect join_as("dee", join_code).status() == 200
+    free = join_as("eli", "wrong")
+    for name in ["dee", "dee@example.com", ""] {
+      reply = join_as(name, "wrong")
+      expect is_wrong_code(reply) and reply.body == free.body
+    }
+
+    expect refusal(join_as("dee", join_code)) == "409 taken"
+    expect refusal(join_as("dee@example.com", join_code)) == "400 bad_name"
+  })
+}
+
+test "the code reaches no reply, log or file" with scenarios {
+  with_join_code(() => {
+    since = checkpoint()
+    start([])
+    form = "name=eli&password=a+long+password"
+    repeating = anonymous().with_header("idempotency-key", "k")
+    replies = [
+      join_as("dee", join_code),
+      join_as("dee", join_code),
+      join_as("dee", "{join_code}0"),
+      anonymous().post("/join", "name=eli&password=short&code={join_code}", :form),
+      anonymous().post("/join?code={join_code}", form, :form),
+      repeating.post("/join", "{form}&code={join_code}", :form),
+      repeating.post("/join", form, :form),
+    ]
+
+    expect replies.map(reply => reply.status()) == [200, 409, 403, 400, 403, 200, 403]
+    expect not replies.any(reply => reply.contains(join_code))
+
+    send_sigterm()
+    expect since.was_logged("/join") and since.places_reached(join_code).is_empty()
+    expect count_writes_containing("eli") > 0 and count_writes_containing(join_code) == 0
+  })
+}
+
+test "a new code stops the old one, and leaves accounts and tokens alone" with scenarios {
+  with_join_code(() => {
+    dee = anonymous().with_login(join_as("dee", join_code))
+    start(["JOIN_CODE=sixteen-letters!"])
+    expect dee.get("/studies").status() == 200 and log_in_as("dee").status() == 200
+    expect is_wrong_code(join_as("fay", join_code))
+    expect join_as("fay", "sixteen-letters!").status() == 200
+  })
+}
+
+test "a code can have spaces, symbols and any script" with scenarios {
+  code = ` a+b&c=d%20 "é🌊" `
+  with_server(() => {
+    start(["JOIN_CODE={code}"])
+    expect is_wrong_code(join_as("dee", code.trim()))
+    expect join_as("dee", code, :json).status() == 200
+    expect join_as("eli", code, :form).status() == 200
+  })
+}
+
+test "a code of under 16 characters stops the server before it touches the data" with scenarios {
+  code = each("fifteen-letters", "", "fifteen-lettérs")
+  with_server(() => {
+    expect join_as("dee", none).status() == 200
+    send_sigterm()
+    writes = count_writes_containing("")
+
+    ended = run_command("JOIN_CODE={code}")
+    expect ended.exit_code == 2 and ended.stdout == ""
+    expect ended.stderr == "error: JOIN_CODE: must have at least 16 characters\n"
+    expect count_writes_containing("") == writes > 0
+
+    start([])
+    expect log_in_as("dee").status() == 200
+    expect join_as("gus", none).status() == 200 and join_as("hal", "anything").status() == 200
+  })
+}
+
+test "with no code set, any code that's sent is ignored" with scenarios {
+  with_server(() => {
+    expect join_as("gus", "", :form).status() == 200
+    expect join_as("hal", "\u{0}", :form).status() == 200
+    body = `{"name":"ida","password":"a long password","code":7}`
+    expect anonymous().post("/join", body).status() == 200
+    for odd in ["", "[]", `{"name":`] {
+      expect refusal(anonymous().post("/join", odd)) == "400 bad_name"
+    }
+  })
+}
