@@ -116,11 +116,17 @@ It's Cooke's classical model, with global weights and no cutoff.
 - The test answers, and which questions have one, make no difference to anyone's read of the study but the coordinator's, in any phase.
 - Results and shifts are for the coordinator alone, and can't be read before closing.
 
+**Joining**
+
+- An account is made only after the check of the join code has passed. If the server has a code, that check passes just when the request's `code` equals it. If it has none, it always passes.
+- A server's code has at least 16 characters.
+
 **Where the proofs stop**
 
 - They cover calls that return, so they don't rule out a panic, and they say nothing of timing. They take the library's store and sign-in on trust.
 - They don't say how a calibration, an information score, a weight or a pooled value is worked out. Code that ignored the weights, or used another expert's information, would still pass them.
 - Those about reports and secrets are about the functions that the routes call, and not the handlers or the JSON. Those about secrets cover the reads that src/secrets.stet lists, of the study that has the secret.
+- Those about joining don't say that the server's code is the one in `JOIN_CODE`, or that it has one whenever that's set. They rely on package.stet's list of the library's other ways to make an account.
 - The rules on routes are about each change, and don't look at rows that an earlier release saved.
 
 ## What's checked as it runs
@@ -135,6 +141,6 @@ It's Cooke's classical model, with global weights and no cutoff.
 - That the handlers pass on what they're sent, and reply with what they're given, and that the other valid requests are accepted.
 - That no write, and no read of another study, gives a secret away, and that no route mixes up two studies.
 - That an expert can't tell who else was invited.
-- That joining needs the code, that a short one stops the server, and that the code reaches no reply, log or file.
+- That `JOIN_CODE` sets the code, that a short or empty one stops the server, and that the code reaches no reply, log or file.
 - Crashes, disk faults, and requests that race with opening, closing or removing an expert.
 - The largest study, of 50 experts and 200 questions. Its results take about 30 ms, and its shifts up to a second.

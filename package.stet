@@ -10,3 +10,7 @@ limits src/main.stet
   nobody may use saved_state.Tx.skip_proof
   // This keeps the join code out of replies, the log and the data.
   only src/join_codes may use settings.Secret.expose
+  // Each of these would make an account without the join code.
+  nobody may use members.sign_up, members.sign_up_and_log_in, members.sign_up_with_identity
+  nobody may use members.sign_up_as_guest, members.add_account, members.add_admin_from_env
+  nobody may use members.add_admin_from_env_with

@@ -20,7 +20,9 @@ pub fn add_routes(edit router: http.Router<Text>) {
 
 // server/members limits the rate of sign-ups and logins itself. A wrong code never reaches it.
 fn join(_: Anyone<NoLimit>, request: Request) -> Response {
-  // This comes first, so that a stranger learns nothing about a name.
+  // A stranger gets no account, and isn't told whether a name is taken.
+  claim before members.sign_up_by_name(_, _) { JoinCode.admits returned true }
+
   if not settings.Given<JoinCode>.get().admits(request) {
     fail error.with_field(error.forbidden("is missing or wrong", code: "wrong_code"), "code")
   }

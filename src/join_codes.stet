@@ -9,6 +9,7 @@ const min_characters = 16
 
 // With no secret, anyone may join.
 pub type JoinCode { secret: settings.Secret? }
+  claim if @secret is some(code) { code.expose().char_count() >= 16 }
 
 pub fn from_env() -> JoinCode {
   secret = settings.secret("JOIN_CODE") else {
@@ -26,6 +27,14 @@ fn too_short() -> settings.Invalid {
 }
 
 pub fn JoinCode.admits(self, request: Request) -> Bool {
+  claim if @secret is some(expected) {
+    (succeeds and result) == any account.text_if_sent(_, field) returned some(sent) {
+      field == "code" and sent.bytes == expected.expose().bytes
+    }
+  } else {
+    succeeds and result
+  }
+
   secret = @secret else return true
   code_in(request) is some(sent) and sha256.constant_time_eq(sent, secret.expose())
 }

@@ -17,6 +17,9 @@ import ./questions
 import ./state { database }
 import ./studies
 
+// An account is made only after the check of the join code. package.stet rules out the other ways.
+claim never uses members.sign_up_by_name except [accounts.join]
+
 fn add_routes(edit router: http.Router<Text>) {
   accounts.add_routes(edit router)
   studies.add_routes(edit router)
