@@ -2,7 +2,8 @@
 
 ## Open questions
 
-None.
+- **Should wrong join codes be limited?** The ticket gives each one 403, so nothing slows a guesser, who can try thousands a second. A random code is safe, but a phrase about the study may not be. The alternative is 429 after a few tries from one address.
+- **Should an operator be able to remove an account?** A stranger who joined before the code was set, or while it had leaked, keeps their account and their studies, and can still fill the server.
 
 ## What must always hold
 
@@ -19,7 +20,7 @@ None.
 11. A deleted study leaves no questions or ranges in the tables.
 12. Nothing that an expert is sent, even after closing, depends on a test answer, on which questions are tests, or on another expert's ranges.
 13. While a join code is set, nobody gets an account without it, or learns from joining whether a name is taken.
-14. The join code never appears in a reply, the log or the stored data.
+14. The join code never appears in a reply, the log or the stored data. What members write, such as a name or a title, isn't searched for it.
 15. A change of method never reaches a study that has closed. Results are worked out on request, so that mending wrong arithmetic mends old studies too. So a new method, such as a cutoff, has to be recorded in each study that uses it.
 
 ## Other rules
