@@ -2,8 +2,7 @@
 
 ## Open questions
 
-- **Should wrong join codes be limited?** The ticket gives each one 403, so nothing slows a guesser, who can try thousands a second. A random code is safe, but a phrase about the study may not be. The alternative is 429 after a few tries from one address.
-- **Should an operator be able to remove an account?** A stranger who joined before the code was set, or while it had leaked, keeps their account and their studies, and can still fill the server.
+None.
 
 ## What must always hold
 
@@ -13,7 +12,7 @@
 4. Nobody else sees an expert's ranges before the study closes, and nobody else can write them.
 5. Only the coordinator is shown the test answers, and their account is never one of the study's experts.
 6. A closed study never changes.
-7. The result without an expert is the one that the study would have had if they'd never taken part.
+7. The figures without an expert are those that the study would have had if they'd never taken part. So the cutting, lowering and optimising start again.
 8. A stored sheet has one range for each of its study's questions, which that question's scale allows.
 9. An expert who has submitted is counted. They stay on the panel, and their ranges can be replaced but not withdrawn.
 10. A round opens with at least one test and one unknown, and closes with at least two submissions.
@@ -21,7 +20,10 @@
 12. Nothing that an expert is sent, even after closing, depends on a test answer, on which questions are tests, or on another expert's ranges.
 13. While a join code is set, nobody gets an account without it, or learns from joining whether a name is taken.
 14. The join code never appears in a reply, the log or the stored data. What members write, such as a name or a title, isn't searched for it.
-15. A change of method never reaches a study that has closed. Results are worked out on request, so that mending wrong arithmetic mends old studies too. So a new method, such as a cutoff, has to be recorded in each study that uses it.
+15. A study's method never changes once its round has opened. Results are worked out on request, so that mending wrong arithmetic mends old studies too. So any new way of working them out has to be recorded in each study that uses it.
+16. With no cutoff and no optimising, every figure stays as it was before there were cutoffs, in studies that had already closed too.
+17. An expert who is cut has a weight of exactly 0, and what they said about the unknowns makes no difference to any figure in the results, outside `equal_weights`.
+18. The pool's score is finite, even where rounding makes two pooled values equal.
 
 ## Other rules
 
@@ -36,4 +38,4 @@
 - An invitation needs no acceptance, and an expert isn't told who the others are.
 - While a join code is set, it's checked before the name and the password. A `code` that isn't text, or isn't in a body that can be read, counts as missing.
 - A join code's length is in Unicode characters, and spaces at its ends are part of it.
-- A member can have any free name that has no @. A coordinator should ask each expert for theirs. Accounts can't be deleted.
+- A member can have any free name that has no @. A coordinator should ask each expert for theirs.

@@ -11,7 +11,7 @@ A coordinator writes the questions, some of them tests with known answers, and i
 
 It listens on 127.0.0.1:8080 and keeps its data in data/. Set `HOST`, `PORT` or `DATA` to change those, and `HOSTS` to the names that it's called by.
 
-**Set `JOIN_CODE` on any server that strangers can reach,** or anyone can join and fill it. Pass the code to the people you trust, who need it only to join. It has to have at least 16 characters, or the server won't start. Wrong guesses aren't limited, so make it random, as with `openssl rand -hex 16`. To change it, restart with another. Accounts that already exist keep working, whoever made them.
+**Set `JOIN_CODE` on any server that strangers can reach,** or anyone can join and fill it. Pass the code to the people you trust, who need it only to join. It has to have at least 16 characters, or the server won't start. Make it random, as with `openssl rand -hex 16`. To change it, restart with another. Accounts that already exist keep working, whoever made them.
 
 This runs a tiny study, from another shell. A real one should have ten or more tests, since a few say little about an expert.
 
@@ -80,6 +80,8 @@ It's Cooke's classical model, with global weights and no cutoff.
 
 - **A range has no least width,** as in the classical model. One needle-thin range can win an expert nearly all of the weight, even if it misses.
 - **There's no cutoff yet.** An expert who missed every test keeps a tiny weight, and can still move a pooled value with a vast range. The shifts show it.
+- **Wrong join codes aren't limited.** A guesser can try thousands a second, so a random code is safe, but a phrase about the study may not be.
+- **Accounts can't be removed.** A stranger who joined before the code was set, or while it had leaked, keeps their account and their studies.
 - **Members are trusted not to fill the server.** Everything is in memory, and one member's quotas allow 1.6 GB of questions, which nobody else can delete. Once it's full, submissions get 507.
 - **A coordinator is trusted not to take part under a second account,** with which the answers would win them most of the weight. Nothing verifies a name, and one can look just like another.
 - **Deleting a study doesn't erase it at once.** Its rows go, but can stay in the data's files for a day. So can the kept replies to writes that had an `idempotency-key`, which give a caller back the question or ranges that they sent.
