@@ -33,15 +33,11 @@ pub fn Scale.advance(self, from: F64, distance: F64) -> Number {
   }
 }
 
-pub type Distribution {
-  pub readonly range: Range,
-  scale: Scale,
-  widths: [F64; 4],  // by Interval
-  whole_width: F64,
-}
+// Where all of one question's distributions end, which is `margin` past `least` and `greatest`.
+pub type Ends { scale: Scale, least: F64, greatest: F64, margin: F64, whole_width: F64 }
 
-// Returns a distribution for each range. If the question is a test, they all cover its answer.
-pub fn distributions(scale: Scale, ranges: [Range], answer: Value? = none) -> List<Distribution> {
+// If the question is a test, they also cover its answer.
+pub fn Ends.new(scale: Scale, ranges: [Range], answer: Value?) -> Ends {
   require not ranges.is_empty()
   require ranges.all(range => scale.allows(range.low))
 
@@ -53,25 +49,53 @@ pub fn distributions(scale: Scale, ranges: [Range], answer: Value? = none) -> Li
 
   extent = scale.distance(least, greatest)
   margin = overshoot * extent
-  ranges.map(range => {
-    widths = [
-      margin + scale.distance(least, range.low),
-      scale.distance(range.low, range.middle),
-      scale.distance(range.middle, range.high),
-      scale.distance(range.high, greatest) + margin,
-    ]
+  Ends { scale, least, greatest, margin, whole_width: extent + 2.0 * margin }
+}
 
-    Distribution { range, scale, widths, whole_width: extent + 2.0 * margin }
+// The width of each Interval of a range, which may be an expert's or a pooled one.
+fn Ends.widths(self, low: F64, middle: F64, high: F64) -> [F64; 4] {
+  [
+    @margin + @scale.distance(@least, low),
+    @scale.inner_width(low, middle),
+    @scale.inner_width(middle, high),
+    @scale.distance(high, @greatest) + @margin,
+  ]
+}
+
+// Rounding can make two pooled values equal, and no width would mean infinite information. So they
+// count as a last digit apart, which is the closest that an expert's can be.
+fn Scale.inner_width(self, from: F64, to: F64) -> F64 {
+  if from < to { return @distance(from, to) }
+  magnitude = max(from.abs(), 1e-100)  // as for a Value
+  @distance(magnitude, magnitude.nextafter(F64.infinity()))
+}
+
+// How narrow a range is, as its relative entropy against knowing nothing but the two ends. It's
+// always above zero, because each outer interval has over 5% of the whole width.
+pub fn Ends.information(self, low: F64, middle: F64, high: F64) -> F64 {
+  widths = @widths(low, middle, high)
+  Interval.all.sum(interval => {
+    claimed = F64(interval.percent) / 100.0
+    claimed * (claimed * @whole_width / widths[Int(interval)]).ln()
   })
 }
 
-// How narrow the range is, as its relative entropy against knowing nothing but the two ends. It's
-// always above zero, because each outer interval has over 5% of the whole width.
-pub fn Distribution.information(self) -> F64 {
-  Interval.all.sum(interval => {
-    claimed = F64(interval.percent) / 100.0
-    claimed * (claimed * @whole_width / @widths[Int(interval)]).ln()
+pub type Distribution {
+  pub readonly range: Range,
+  ends: Ends,
+  widths: [F64; 4],  // by Interval
+}
+
+// Returns a distribution for each range. If the question is a test, they all cover its answer.
+pub fn distributions(scale: Scale, ranges: [Range], answer: Value? = none) -> List<Distribution> {
+  ends = Ends(scale, ranges, answer)
+  ranges.map(range => {
+    Distribution { range, ends, widths: ends.widths(range.low, range.middle, range.high) }
   })
+}
+
+pub fn Distribution.information(self) -> F64 {
+  @ends.information(@range.low, @range.middle, @range.high)
 }
 
 // A probability in two parts: the percent that goes with the expert's low, middle or high, and the
@@ -104,5 +128,5 @@ pub fn Distribution.probability_up_to(self, value: F64) -> Probability {
 
 // Both values are in `interval`.
 fn Distribution.probability_between(self, interval: Interval, from: F64, to: F64) -> F64 {
-  F64(interval.percent) / 100.0 * @scale.distance(from, to) / @widths[Int(interval)]
+  F64(interval.percent) / 100.0 * @ends.scale.distance(from, to) / @widths[Int(interval)]
 }

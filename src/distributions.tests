@@ -34,3 +34,16 @@ test "the narrowest and widest ranges have finite information above zero" {
   ranges = [range(start, next, next.nextafter(1e100)), range(1e-100, 1.0, 1e100)]
   expect information(each(Scale.all), ranges, 1.0).all(score => 0.018 < score < 1e3)
 }
+
+test "equal values have the information of those that are a last digit apart" {
+  (scale, value) = (each(Scale.all), each(1e-100, 3.0, 9e99))
+  ends = Ends(scale, [range(1e-100, 1.0, 1e100)], none)
+  apart = ends.information(value, value.nextafter(1e100), 1e100)
+  expect ends.information(value, value, 1e100).is_near(apart, 1e-12)
+}
+
+test "three equal values have finite information, even at 0" {
+  value = each(-1e100, -1.0, 0.0, 1e-300, 1e100)
+  ends = Ends(:linear, [range(-1e100, 0.0, 1e100)], none)
+  expect 0.018 < ends.information(value, value, value) < 1e3
+}

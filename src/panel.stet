@@ -2,7 +2,7 @@
 import ./distributions { Scale }
 import ./pooling { Pooled, pool }
 import ./ranges { Interval, Range, Value, falls_in }
-import ./scoring { Score, Test, score_experts }
+import ./scoring { PoolScore, Score, Test, score_experts, score_pool }
 
 // What a question asks about. It's a test if the answer is known, and otherwise an unknown.
 pub data Quantity { scale: Scale, answer: Value? }
@@ -14,6 +14,7 @@ pub type Sheet = List<Range>
 pub data Outcome {
   scores: List<Score>,    // by expert
   pooled: List<Pooled?>,  // by question, and none for a test
+  pool_score: PoolScore,
 }
 
 pub fn combine(quantities: [Quantity], sheets: [Sheet]) -> Outcome {
@@ -44,7 +45,8 @@ pub fn combine(quantities: [Quantity], sheets: [Sheet]) -> Outcome {
     }
   }
 
-  scores = score_experts(tests_among(quantities, sheets), sheets.size)
+  tests = tests_among(quantities, sheets)
+  scores = score_experts(tests, sheets.size)
   prove every expert, sheet in sheets {
     every interval: Interval {
       scores[expert].intervals.count(interval) == answers_in(interval, quantities, sheet)
@@ -60,7 +62,7 @@ pub fn combine(quantities: [Quantity], sheets: [Sheet]) -> Outcome {
     pooled.push(if is_test { none } else { pool(quantity.scale, ranges_for(at, sheets), weights) })
   }
 
-  Outcome { scores, pooled }
+  Outcome { scores, pooled, pool_score: score_pool(tests, weights) }
 }
 
 // Starts again without one expert, and doesn't just share out their weight. Their ranges also set

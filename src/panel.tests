@@ -89,7 +89,7 @@ test "removing one of two experts leaves the other's ranges" {
 }
 
 // Any values that a client may send, with one test and one unknown.
-test "weights are above zero and add up to 1" (
+test "weights are above zero and add up to 1, and the pool's score is finite" (
   scale: Scale,
   answer: Value,
   first: Range,
@@ -99,6 +99,9 @@ test "weights are above zero and add up to 1" (
   is_allowed = scale.allows(answer) and all.all(range => scale.allows(range.low))
   chosen = if is_allowed { scale } else { Scale.linear }
   asked = [Quantity { scale: chosen, answer }, Quantity { scale: chosen, answer: none }]
-  weights = combine(asked, all.map(range => [range, range])).scores.map(score => score.weight)
+  outcome = combine(asked, all.map(range => [range, range]))
+  weights = outcome.scores.map(score => score.weight)
   expect weights.all(weight => weight > 0.0) and weights.sum().is_near(1.0, 1e-12)
+  expect 0.0 < outcome.pool_score.calibration <= 1.0
+    and 0.018 < outcome.pool_score.information < 1e3
 }

@@ -3,7 +3,7 @@
 import json { Json }
 import math
 import ./distributions { Distribution, Probability, Scale, distributions }
-import ./ranges { Range }
+import ./ranges { Range, Value }
 
 // The blend's 5th, 50th and 95th percentiles. Rounding could make two of them equal.
 pub type Pooled { pub readonly low: F64, pub readonly middle: F64, pub readonly high: F64 }
@@ -11,8 +11,8 @@ pub type Pooled { pub readonly low: F64, pub readonly middle: F64, pub readonly 
 
 pub Pooled is Json
 
-// `weights` has one for each range, and they add up to 1.
-pub fn pool(scale: Scale, ranges: [Range], weights: [F64]) -> Pooled {
+// `weights` has one for each range, and they add up to 1. A test's `answer` helps to set the ends.
+pub fn pool(scale: Scale, ranges: [Range], weights: [F64], answer: Value? = none) -> Pooled {
   require not ranges.is_empty() and weights.size == ranges.size
 
   // No pooled value is more extreme than what every expert said, whatever the weights are.
@@ -23,7 +23,7 @@ pub fn pool(scale: Scale, ranges: [Range], weights: [F64]) -> Pooled {
   claim ranges.any(range => range.high <= result.high)
   claim ranges.any(range => range.high >= result.high)
 
-  blend = Blend(scale, ranges, weights)
+  blend = Blend(scale, ranges, weights, answer)
   (least, most) = extremes(ranges)
   low = blend.percentile(5, least.low, most.low)
   middle = blend.percentile(50, max(low, least.middle), most.middle)
@@ -70,11 +70,11 @@ type Blend {
   corners: List<F64>,  // Everyone's values, sorted. Between two, the probability rises evenly.
 }
 
-fn Blend.new(scale: Scale, ranges: [Range], weights: [F64]) -> Blend {
+fn Blend.new(scale: Scale, ranges: [Range], weights: [F64], answer: Value?) -> Blend {
   var corners = List<F64>()
   for range in ranges { corners.extend([range.low, range.middle, range.high]) }
   corners.sort_by(corner => corner)
-  Blend { scale, parts: distributions(scale, ranges), weights, corners }
+  Blend { scale, parts: distributions(scale, ranges, answer), weights, corners }
 }
 
 // How far the probability at `value` is over `level` percent. Each expert's is compared with the

@@ -32,12 +32,17 @@ pub fn Range.interval_of(self, answer: Value) -> Interval {
   // The answer falls in this interval, and in no other.
   claim every interval: Interval { falls_in(answer, self, interval) == (interval == result) }
 
-  if answer <= @low { return :up_to_low }
-  if answer <= @middle { return :low_to_middle }
-  if answer <= @high { :middle_to_high } else { :above_high }
+  interval_among(@low, @middle, @high, answer)
 }
 
-// How many test answers fell in each of one expert's intervals.
+// The same for a pooled range, whose values may be equal.
+pub fn interval_among(low: F64, middle: F64, high: F64, answer: Value) -> Interval {
+  if answer <= low { return :up_to_low }
+  if answer <= middle { return :low_to_middle }
+  if answer <= high { :middle_to_high } else { :above_high }
+}
+
+// How many test answers fell in each of one expert's intervals, or of the pool's.
 pub data Tally is Json {
   up_to_low: Size = 0,
   low_to_middle: Size = 0,
@@ -56,6 +61,15 @@ pub fn Tally.count(self, interval: Interval) -> Size {
 
 pub fn Tally.total(self) -> Int { @up_to_low + @low_to_middle + @middle_to_high + @above_high }
 
+pub fn Tally.add(edit self, interval: Interval) {
+  match interval {
+    :up_to_low => @up_to_low += 1
+    :low_to_middle => @low_to_middle += 1
+    :middle_to_high => @middle_to_high += 1
+    :above_high => @above_high += 1
+  }
+}
+
 // One expert's range for a test question, beside the true answer.
 pub data Attempt { range: Range, answer: Value }
 
@@ -68,14 +82,6 @@ pub fn tally(attempts: [Attempt]) -> Tally {
   claim result.total() == attempts.size
 
   var counts = Tally {}
-  for attempt in attempts {
-    match attempt.range.interval_of(attempt.answer) {
-      :up_to_low => counts.up_to_low += 1
-      :low_to_middle => counts.low_to_middle += 1
-      :middle_to_high => counts.middle_to_high += 1
-      :above_high => counts.above_high += 1
-    }
-  }
-
+  for attempt in attempts { counts.add(attempt.range.interval_of(attempt.answer)) }
   counts
 }

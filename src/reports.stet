@@ -4,7 +4,7 @@ import format
 import json { Json }
 import ./panel { Outcome, Quantity, Sheet, combine, combine_without }
 import ./pooling { Pooled }
-import ./scoring { Score }
+import ./scoring { PoolScore, Score }
 import ./state { Question }
 
 pub data Person is Json { id: Text, name: Text }
@@ -21,7 +21,12 @@ fn Record.quantities(self) -> List<Quantity> {
 
 pub data ExpertScore is Json { expert: Person, score: format.Flat<Score> }
 pub data Estimate is Json { question: Text, text: Text, unit: Text, pooled: Pooled }
-pub data Results is Json { scores: List<ExpertScore>, estimates: List<Estimate> }
+
+pub data Results is Json {
+  scores: List<ExpertScore>,
+  estimates: List<Estimate>,
+  pool_score: PoolScore,
+}
 
 pub fn Record.results(self) -> Results {
   require @experts.size == @sheets.size
@@ -45,7 +50,7 @@ pub fn Record.results(self) -> Results {
     estimates.push(Estimate { question: id, text: question.text, unit: question.unit, pooled })
   }
 
-  Results { scores: named_scores(@experts, outcome), estimates }
+  Results { scores: named_scores(@experts, outcome), estimates, pool_score: outcome.pool_score }
 }
 
 // A pooled value without the expert, minus the same value with them.
@@ -57,6 +62,7 @@ pub data Removal is Json {
   without: Person,
   scores: List<ExpertScore>,
   estimates: List<ShiftedEstimate>,
+  pool_score: PoolScore,
 }
 
 // What the results would have been without each expert in turn.
@@ -79,7 +85,8 @@ pub fn Record.removals(self) -> List<Removal> {
     var others = copy @experts
     without = others.remove(removed)
     estimates = shifted_estimates(@questions, whole, outcome)
-    Removal { without, scores: named_scores(others, outcome), estimates }
+    scores = named_scores(others, outcome)
+    Removal { without, scores, estimates, pool_score: outcome.pool_score }
   })
 }
 

@@ -252,7 +252,7 @@ test "the result without an expert is that of a study in which they gave nothing
     for at, expert in experts {
       results = ann.get("{studies[at]}/results")
       expect shifts.text_at("shifts.{at}.without.name") == expert.name
-      for part in ["scores", "estimates.0.pooled"] {
+      for part in ["scores", "estimates.0.pooled", "pool_score"] {
         expect shifts.json_at("shifts.{at}.{part}") == results.json_at(part)
       }
     }

@@ -1,9 +1,10 @@
-// Scores and weighs the experts. This module is given only the test questions, so nothing else can
-// affect a weight.
+// Scores and weighs the experts, and scores their pool. This module is given only the test
+// questions, so nothing else can affect a weight.
 import json { Json }
 import math { pi }
-import ./distributions { Scale, distributions }
-import ./ranges { Attempt, Interval, Range, Tally, Value, falls_in, tally }
+import ./distributions { Ends, Scale, distributions }
+import ./pooling { Pooled, pool }
+import ./ranges { Attempt, Interval, Range, Tally, Value, falls_in, interval_among, tally }
 
 // A test question, with each expert's range for it.
 pub data Test { scale: Scale, answer: Value, ranges: List<Range> }
@@ -44,6 +45,23 @@ pub fn score_experts(tests: [Test], expert_count: Size) -> List<Score> {
 
   total = scores.sum(score => score.weight)
   scores.map(score => Score { ..score, weight: score.weight / total })
+}
+
+pub data PoolScore is Json { intervals: Tally, calibration: F64, information: F64 }
+
+// Pools each test by `weights`, and scores the pooled ranges as if an expert had given them.
+pub fn score_pool(tests: [Test], weights: [F64]) -> PoolScore {
+  require not tests.is_empty()
+
+  var intervals = Tally {}, information = 0.0
+  for test in tests {
+    Pooled { low, middle, high } = pool(test.scale, test.ranges, weights, test.answer)
+    intervals.add(interval_among(low, middle, high, test.answer))
+    information += Ends(test.scale, test.ranges, test.answer).information(low, middle, high)
+  }
+
+  calibration = calibration_of(intervals)
+  PoolScore { intervals, calibration, information: information / F64(tests.size) }
 }
 
 // The chance that a perfectly calibrated expert's tally would be at least this far from 5%, 45%,

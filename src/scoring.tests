@@ -71,3 +71,36 @@ test "a narrow range doesn't make up for missing" {
 test "experts who all miss every test in the same way share the weight equally" {
   expect weights(4, (_, _) => around(50.0, 1.0)).all(weight => weight.is_near(0.25, 1e-12))
 }
+
+test "a pool in which one expert has all the weight has just their score" {
+  // The first expert's values are each a test's answer in turn.
+  scale = each(Scale.all)
+  tests = [8.0, 10.0, 12.0, 90.0].map(answer => {
+    Test { scale, answer, ranges: [around(10.0, 2.0), around(11.0, 9.5)] }
+  })
+
+  Score { intervals, calibration, information, .. } = score_experts(tests, 2)[0]
+  expect score_pool(tests, [1.0, 0.0]) == PoolScore { intervals, calibration, information }
+}
+
+// Each value is a last digit above the one before.
+fn needle(low: F64) -> Range {
+  middle = low.nextafter(1e100)
+  Range { low, middle, high: middle.nextafter(1e100) }
+}
+
+test "the pool of the narrowest ranges has a finite score" {
+  low = each(1e-100, 1.0, 2.0.nextafter(1.0), 9e99)
+  ranges = [needle(low), needle(low.nextafter(1e100))]
+  share = each(0.1, 0.5, 0.9)
+  test = Test { scale: each(Scale.all), answer: low / 0.95, ranges }
+  score = score_pool([test], [share, 1.0 - share])
+  expect score.intervals == Tally { above_high: 1 } and 25.0 < score.information < 35.0
+}
+
+test "a pooled value can be nearer to 0 than an expert's may be" {
+  ranges = [around(-1e-100, 3e-100), around(2e-100, 4e-100)]
+  expect 0.0 < pool(:linear, ranges, [0.5, 0.5], 0.0).middle < 1e-100
+  score = score_pool([Test { scale: :linear, answer: 0.0, ranges }], [0.5, 0.5])
+  expect score.intervals == Tally { low_to_middle: 1 } and 0.018 < score.information < 1.0
+}
