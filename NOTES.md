@@ -30,9 +30,9 @@ None.
 - A study can have 50 experts and 200 questions, and a member can coordinate 1,000 studies.
 - A title can have 200 characters, a question 2,000 and a unit 50. A request's body can have 64 KiB.
 - A value is 0, or from 1e-100 to 1e100 in magnitude. On a log scale it has to be above 0.
-- An answer that equals one of an expert's values is in the interval below it. So one equal to `low` is a miss, and one equal to `high` isn't.
+- An answer that equals one of an expert's values is in the interval below it. So one equal to `low` is a miss, and one equal to `high` isn't. The same goes for the pool's.
 - A wrong test answer can't be mended once the round has opened. Delete the study and start again.
-- Rounding can make two pooled values equal, though an expert's never are.
+- Rounding can make two pooled values equal, though an expert's never are. For the pool's information, they count as a last digit apart.
 - An invited expert who gave no ranges is left out of the scores and shifts.
 - To anyone who isn't part of a study, it gets 404, as if it didn't exist.
 - An invitation needs no acceptance, and an expert isn't told who the others are.

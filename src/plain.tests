@@ -43,15 +43,22 @@ fn p_value(statistic: F64) -> F64 {
   1.0 - lower
 }
 
-// Its weight isn't yet a share of the total.
-fn Study.score(self, expert: Size) -> Score {
-  var counts = [0; 4], entropy = 0.0
-  for question, quantity in @quantities {
-    answer = quantity.answer else continue
-    range = @sheets[expert][question]
-    counts[[range.low, range.middle, range.high].count(value => value < answer)] += 1
+// Where a distribution reaches each of the levels for a test, and which interval has the answer.
+data Attempt { points: [F64; 5], interval: Size }
 
-    points = @points(question, expert)
+fn Study.tests(self) -> List<Int> {
+  List.filled_by(@quantities.size, at => at).filter(at => @quantities[at].answer is not none)
+}
+
+fn Study.answer(self, question: Size) -> F64 {
+  @position(question, @quantities[question].answer else panic("it's a test"))
+}
+
+// Its weight isn't yet a share of the total.
+fn score_of(attempts: [Attempt]) -> Score {
+  var counts = [0; 4], entropy = 0.0
+  for Attempt { points, interval } in attempts {
+    counts[interval] += 1
     for i in 0..4 {
       claimed = levels[i + 1] - levels[i]
       even = (points[i + 1] - points[i]) / (points[4] - points[0])
@@ -70,31 +77,64 @@ fn Study.score(self, expert: Size) -> Score {
   Score { counts, calibration, information, weight: calibration * information }
 }
 
+fn Study.score(self, expert: Size) -> Score {
+  score_of(@tests().map(question => {
+    points = @points(question, expert)
+    Attempt { points, interval: points[1..4].count(point => point < @answer(question)) }
+  }))
+}
+
 pub fn Study.scores(self) -> List<Score> {
   scores = List.filled_by(@sheets.size, expert => @score(expert))
   total = scores.sum(score => score.weight)
   scores.map(score => Score { ..score, weight: score.weight / total })
 }
 
-// The pooled low, middle and high, found by halving.
-pub fn Study.pooled(self, question: Size) -> List<F64> {
-  scores = @scores()
-  rows = List.filled_by(@sheets.size, expert => @points(question, expert))
-  levels[1..4].map(level => {
-    var below = rows[0][0], above = rows[0][4]
+// `rows` has each expert's points.
+fn probability(rows: [[F64; 5]], weights: [F64], position: F64) -> F64 {
+  var total = 0.0
+  for expert, points in rows {
+    for i in 0..4 {
+      covered = ((position - points[i]) / (points[i + 1] - points[i])).clamp(0.0, 1.0)
+      total += weights[expert] * (levels[i + 1] - levels[i]) * covered
+    }
+  }
+
+  total
+}
+
+// Where the blend reaches each of the levels, found by halving.
+fn blend(rows: [[F64; 5]], weights: [F64]) -> [F64; 5] {
+  var points = rows[0]
+  for i in 1..4 {
+    var below = points[0], above = points[4]
     for _ in 0..60 {
       middle = (below + above) / 2.0
-      var probability = 0.0
-      for expert, points in rows {
-        for i in 0..4 {
-          covered = ((middle - points[i]) / (points[i + 1] - points[i])).clamp(0.0, 1.0)
-          probability += scores[expert].weight * (levels[i + 1] - levels[i]) * covered
-        }
-      }
-
-      if probability < level { below = middle } else { above = middle }
+      if probability(rows, weights, middle) < levels[i] { below = middle } else { above = middle }
     }
 
-    if @quantities[question].scale == :log { below.exp() } else { below }
-  })
+    points[i] = below
+  }
+
+  points
+}
+
+fn Study.rows(self, question: Size) -> List<[F64; 5]> {
+  List.filled_by(@sheets.size, expert => @points(question, expert))
+}
+
+// The pooled low, middle and high.
+pub fn Study.pooled(self, question: Size) -> List<F64> {
+  points = blend(@rows(question), @scores().map(score => score.weight))
+  points[1..4].map(point => if @quantities[question].scale == :log { point.exp() } else { point })
+}
+
+pub fn Study.pool_score(self) -> Score {
+  weights = @scores().map(score => score.weight)
+  score_of(@tests().map(question => {
+    // Halving can't show that an answer equals a pooled value, but its probability can.
+    reached = probability(@rows(question), weights, @answer(question))
+    interval = levels[1..4].count(level => level + 1e-14 < reached)
+    Attempt { points: blend(@rows(question), weights), interval }
+  }))
 }

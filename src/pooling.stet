@@ -65,6 +65,7 @@ fn extremes(ranges: [Range]) -> (Range, Range) {
 
 type Blend {
   scale: Scale,
+  answer: Value?,
   parts: List<Distribution>,
   weights: List<F64>,
   corners: List<F64>,  // Everyone's values, sorted. Between two, the probability rises evenly.
@@ -74,7 +75,7 @@ fn Blend.new(scale: Scale, ranges: [Range], weights: [F64], answer: Value?) -> B
   var corners = List<F64>()
   for range in ranges { corners.extend([range.low, range.middle, range.high]) }
   corners.sort_by(corner => corner)
-  Blend { scale, parts: distributions(scale, ranges, answer), weights, corners }
+  Blend { scale, answer, parts: distributions(scale, ranges, answer), weights, corners }
 }
 
 // How far the probability at `value` is over `level` percent. Each expert's is compared with the
@@ -109,6 +110,25 @@ fn Blend.percentile(self, level: Int, from: F64, to: F64) -> F64 {
   // The farther corner may be so large that starting from it would lose all of the value's digits.
   (nearer, gap) = if short <= over { (below, short) } else { (above, -over) }
 
+  width = @scale.distance(below, above)
+  var found = @scale.advance(nearer, gap / (short + over) * width)
+
+  // If it should equal a test's answer, a last digit less would put that in the wrong interval.
+  if @answer is some(answer) and @scale.distance(found, answer).abs() <= 1e-12 * width {
+    if @is_balanced(level, answer) { found = answer }
+  }
+
   // Rounding can carry the value a last digit past the end.
-  @scale.advance(nearer, gap / (short + over) * @scale.distance(below, above)).clamp(from, to)
+  found.clamp(from, to)
+}
+
+// Whether the terms of `excess` cancel out, but for their rounding.
+fn Blend.is_balanced(self, level: Int, value: F64) -> Bool {
+  var terms = 0.0
+  for expert, part in @parts {
+    Probability { percent, rest } = part.probability_up_to(value)
+    terms += @weights[expert] * (F64(percent - level).abs() / 100.0 + rest.abs())
+  }
+
+  @excess(level, value).abs() <= 1e-14 * terms
 }

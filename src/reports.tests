@@ -320,18 +320,23 @@ fn expect_report(reply: Reply, at: Str, asked: [Asked], ids: [Text], experts: [I
   for i, score in expected.scores() {
     path = "{at}scores.{i}"
     expect reply.text_at("{path}.expert.name") == "expert{experts[i]}"
-    expect is_near(reply, "{path}.calibration", score.calibration)
-    expect is_near(reply, "{path}.information", score.information)
     expect is_near(reply, "{path}.weight", score.weight)
-    for k, name in ["up_to_low", "low_to_middle", "middle_to_high", "above_high"] {
-      expect reply.int_at("{path}.intervals.{name}") == score.counts[k]
-    }
+    expect_score(reply, path, score)
   }
 
+  expect_score(reply, "{at}pool_score", expected.pool_score())
   expect reply.int_at("{at}estimates.size") == unknowns_in(asked).size
   for i, question in unknowns_in(asked) {
     expect reply.text_at("{at}estimates.{i}.question") == ids[question]
     expect has_values(reply, "{at}estimates.{i}.pooled", expected.pooled(question))
+  }
+}
+
+fn expect_score(reply: Reply, path: Str, score: plain.Score) {
+  expect is_near(reply, "{path}.calibration", score.calibration)
+  expect is_near(reply, "{path}.information", score.information)
+  for k, name in ["up_to_low", "low_to_middle", "middle_to_high", "above_high"] {
+    expect reply.int_at("{path}.intervals.{name}") == score.counts[k]
   }
 }
 

@@ -104,3 +104,34 @@ test "a pooled value can be nearer to 0 than an expert's may be" {
   score = score_pool([Test { scale: :linear, answer: 0.0, ranges }], [0.5, 0.5])
   expect score.intervals == Tally { low_to_middle: 1 } and 0.018 < score.information < 1.0
 }
+
+fn pooled_intervals(scale: Scale, answer: Value, ranges: [Range], shares: [F64]) -> Tally {
+  score_pool([Test { scale, answer, ranges }], shares).intervals
+}
+
+test "an answer that equals a pooled value is in the interval below it" {
+  // The ranges mirror each other about the answer, so that's the pooled middle.
+  (answer, apart, reach) = (F64(each(0, 1, 7)), F64(each(1..=9)), F64(each(1..=9)))
+  ranges = [around(answer - apart, reach), around(answer + apart, reach)]
+  expect pooled_intervals(:linear, answer, ranges, [0.5, 0.5]) == Tally { low_to_middle: 1 }
+}
+
+test "on a log scale too, an answer that equals a pooled value is in the interval below it" {
+  (base, apart) = (F64(each(2..=10)), each(1..=4))
+  ranges = [1, 1 + 2 * apart].map(power => {
+    Range { low: base.powi(power - 1), middle: base.powi(power), high: base.powi(power + 1) }
+  })
+
+  answer = base.powi(1 + apart)
+  expect pooled_intervals(:log, answer, ranges, [0.5, 0.5]) == Tally { low_to_middle: 1 }
+}
+
+test "an answer that's only near a pooled value stays above it" {
+  above = Tally { middle_to_high: 1 }
+  pulled_down = [around(10.0, 9.0), around(2.0, 1.0)]
+  expect pooled_intervals(:linear, 10.0, pulled_down, [1.0 - 1e-14, 1e-14]) == above
+
+  // Between these two camps, the probability is 50% to 17 digits.
+  camps = [around(1.0, 1.0), around(9.0, 1.0), around(5.0, 1e18)]
+  expect pooled_intervals(:linear, 6.0, camps, [0.4, 0.4, 0.2]) == above
+}
