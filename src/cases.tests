@@ -59,6 +59,11 @@ fn score(reply: Reply, path: Str) -> Text {
   "{counts}; {figures(reply, path, ["calibration", "information"])}"
 }
 
+fn expect_equal_weights(results: Reply) {
+  expect pooled(results, "equal_weights.") == "7.164092, 37.388225, 95.085548"
+  expect score(results, "equal_weights.pool_score") == "1, 6, 3, 0; 0.492577, 0.083760"
+}
+
 test "with no method set, the pool is as it was, and has a score" with scenarios {
   with_server(() => {
     panel = sign_up_panel()
@@ -70,5 +75,6 @@ test "with no method set, the pool is as it was, and has a score" with scenarios
     expect score(results, "scores.3") == "10, 0, 0, 0; 0.000000, 2.640571"
     expect pooled(results) == "18.098306, 35.109195, 63.532581"
     expect score(results, "pool_score") == "1, 3, 5, 1; 0.707082, 0.260834"
+    expect_equal_weights(results)
   })
 }

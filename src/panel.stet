@@ -56,13 +56,32 @@ pub fn combine(quantities: [Quantity], sheets: [Sheet]) -> Outcome {
   }
 
   weights = scores.map(score => score.weight)
+  pooled = pool_unknowns(quantities, sheets, weights)
+  Outcome { scores, pooled, pool_score: score_pool(tests, weights) }
+}
+
+// A plain average of everyone's distributions, to compare the weighted one with.
+pub data Average { pooled: List<Pooled?>, pool_score: PoolScore }
+
+pub fn average(quantities: [Quantity], sheets: [Sheet]) -> Average {
+  require not sheets.is_empty() and sheets.all(sheet => sheet.size == quantities.size)
+  require quantities.any(quantity => quantity.answer is not none)
+
+  weights = List.filled(sheets.size, 1.0 / F64(sheets.size))
+  Average {
+    pooled: pool_unknowns(quantities, sheets, weights),
+    pool_score: score_pool(tests_among(quantities, sheets), weights),
+  }
+}
+
+fn pool_unknowns(quantities: [Quantity], sheets: [Sheet], weights: [F64]) -> List<Pooled?> {
   var pooled = List<Pooled?>()
   for at, quantity in quantities {
     is_test = quantity.answer is not none
     pooled.push(if is_test { none } else { pool(quantity.scale, ranges_for(at, sheets), weights) })
   }
 
-  Outcome { scores, pooled, pool_score: score_pool(tests, weights) }
+  pooled
 }
 
 // Starts again without one expert, and doesn't just share out their weight. Their ranges also set

@@ -7,7 +7,7 @@ const levels = [0.0, 0.05, 0.5, 0.95, 1.0]
 
 pub data Score { counts: [Int; 4], calibration: F64, information: F64, weight: F64 }
 
-pub data Study { quantities: List<Quantity>, sheets: List<Sheet> }
+pub data Study { quantities: List<Quantity>, sheets: List<Sheet>, has_equal_weights: Bool = false }
 
 fn Study.position(self, question: Size, value: F64) -> F64 {
   if @quantities[question].scale == :log { value.ln() } else { value }
@@ -85,7 +85,11 @@ fn Study.score(self, expert: Size) -> Score {
 }
 
 pub fn Study.scores(self) -> List<Score> {
-  scores = List.filled_by(@sheets.size, expert => @score(expert))
+  var scores = List.filled_by(@sheets.size, expert => @score(expert))
+  for edit score in scores {
+    if @has_equal_weights { score.weight = 1.0 }
+  }
+
   total = scores.sum(score => score.weight)
   scores.map(score => Score { ..score, weight: score.weight / total })
 }

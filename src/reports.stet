@@ -2,7 +2,7 @@
 // rows that can no longer change.
 import format
 import json { Json }
-import ./panel { Outcome, Quantity, Sheet, combine, combine_without }
+import ./panel { Outcome, Quantity, Sheet, average, combine, combine_without }
 import ./pooling { Pooled }
 import ./scoring { PoolScore, Score }
 import ./state { Question }
@@ -21,36 +21,59 @@ fn Record.quantities(self) -> List<Quantity> {
 
 pub data ExpertScore is Json { expert: Person, score: format.Flat<Score> }
 pub data Estimate is Json { question: Text, text: Text, unit: Text, pooled: Pooled }
+pub data EqualWeights is Json { pool_score: PoolScore, estimates: List<Estimate> }
 
 pub data Results is Json {
   scores: List<ExpertScore>,
   estimates: List<Estimate>,
   pool_score: PoolScore,
+  equal_weights: EqualWeights,
 }
 
 pub fn Record.results(self) -> Results {
   require @experts.size == @sheets.size
 
-  claim are_named(result.scores, @experts, combine(@quantities(), @sheets))
-  claim are_estimates(
-    result.estimates,
-    @questions,
-    @questions.size,
-    combine(@quantities(), @sheets),
-  )
+  claim {
+    outcome = combine(@quantities(), @sheets)
+    are_named(result.scores, @experts, outcome)
+      and are_estimates(result.estimates, @questions, @questions.size, outcome.pooled)
+      and identical(result.pool_score, outcome.pool_score)
+  }
+
+  claim {
+    equal = average(@quantities(), @sheets)
+    are_estimates(result.equal_weights.estimates, @questions, @questions.size, equal.pooled)
+      and identical(result.equal_weights.pool_score, equal.pool_score)
+  }
 
   outcome = combine(@quantities(), @sheets)
+  equal = average(@quantities(), @sheets)
+  Results {
+    scores: named_scores(@experts, outcome),
+    estimates: estimates_of(@questions, outcome.pooled),
+    pool_score: outcome.pool_score,
+    equal_weights: EqualWeights {
+      pool_score: equal.pool_score,
+      estimates: estimates_of(@questions, equal.pooled),
+    },
+  }
+}
+
+fn estimates_of(questions: [(Text, Question)], ranges: [Pooled?]) -> List<Estimate> {
+  proved require pools_unknowns(ranges, questions)
+
+  claim are_estimates(result, questions, questions.size, ranges)
 
   var estimates = List<Estimate>()
-  for at, (id, question) in @questions {
+  for at, (id, question) in questions {
     // The estimates so far are those of the questions so far.
-    invariant are_estimates(estimates, @questions, at, outcome)
+    invariant are_estimates(estimates, questions, at, ranges)
 
-    pooled = outcome.pooled[at] else continue
+    pooled = ranges[at] else continue
     estimates.push(Estimate { question: id, text: question.text, unit: question.unit, pooled })
   }
 
-  Results { scores: named_scores(@experts, outcome), estimates, pool_score: outcome.pool_score }
+  estimates
 }
 
 // A pooled value without the expert, minus the same value with them.
@@ -76,6 +99,7 @@ pub fn Record.removals(self) -> List<Removal> {
     identical(removal.without, @experts[at])
       and are_named(removal.scores, @experts.without(at), outcome)
       and are_shifts(removal.estimates, @questions, @questions.size, whole, outcome)
+      and identical(removal.pool_score, outcome.pool_score)
   }
 
   quantities = @quantities()
@@ -95,7 +119,8 @@ fn shifted_estimates(
   whole: Outcome,
   outcome: Outcome,
 ) -> List<ShiftedEstimate> {
-  proved require pools_unknowns(whole, questions) and pools_unknowns(outcome, questions)
+  proved require pools_unknowns(whole.pooled, questions)
+  proved require pools_unknowns(outcome.pooled, questions)
 
   claim are_shifts(result, questions, questions.size, whole, outcome)
 
@@ -151,27 +176,28 @@ spec fn are_estimates(
   estimates: [Estimate],
   questions: [(Text, Question)],
   end: Int,
-  outcome: Outcome,
+  ranges: [Pooled?],
 ) -> Bool {
   require 0 <= end <= questions.size
 
   estimates.size == unknowns(questions, end).size
-    and outcome.pooled.size == questions.size
+    and ranges.size == questions.size
     and every i, at in unknowns(questions, end) {
       estimates[i].question == questions[at].0
         and estimates[i].text == questions[at].1.text
         and estimates[i].unit == questions[at].1.unit
-        and identical(some(estimates[i].pooled), outcome.pooled[at])
+        and identical(some(estimates[i].pooled), ranges[at])
     }
 }
 
-spec fn pools_unknowns(outcome: Outcome, questions: [(Text, Question)]) -> Bool {
-  outcome.pooled.size == questions.size and every at, entry in questions {
-    (outcome.pooled[at] is none) == (entry.1.quantity.answer is not none)
+spec fn pools_unknowns(ranges: [Pooled?], questions: [(Text, Question)]) -> Bool {
+  ranges.size == questions.size and every at, entry in questions {
+    (ranges[at] is none) == (entry.1.quantity.answer is not none)
   }
 }
 
-// Like `are_estimates` for `outcome`, and each also says how far it is from the one in `whole`.
+// Like `are_estimates` for the ranges in `outcome`, and each also says how far it is from the one
+// in `whole`.
 spec fn are_shifts(
   estimates: [ShiftedEstimate],
   questions: [(Text, Question)],

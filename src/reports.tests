@@ -324,6 +324,10 @@ fn expect_report(reply: Reply, at: Str, asked: [Asked], ids: [Text], experts: [I
     expect_score(reply, path, score)
   }
 
+  expect_pool(reply, at, asked, ids, expected)
+}
+
+fn expect_pool(reply: Reply, at: Str, asked: [Asked], ids: [Text], expected: plain.Study) {
   expect_score(reply, "{at}pool_score", expected.pool_score())
   expect reply.int_at("{at}estimates.size") == unknowns_in(asked).size
   for i, question in unknowns_in(asked) {
@@ -370,9 +374,13 @@ fn check_study(asked: [Asked], silent: Silent) {
   counted = invited.filter(expert => expert != silent)
   (results, shifts) = (ann.get("{study}/results"), ann.get("{study}/shifts"))
   expect_report(results, "", asked, ids, counted)
+  equal = plain.Study { ..plain_study(asked, counted), has_equal_weights: true }
+  expect_pool(results, "equal_weights.", asked, ids, equal)
   for i, question in unknowns_in(asked) {
-    expect results.text_at("estimates.{i}.text") == "Question {question}"
-    expect results.text_at("estimates.{i}.unit") == "unit {question}"
+    for at in ["", "equal_weights."] {
+      expect results.text_at("{at}estimates.{i}.text") == "Question {question}"
+      expect results.text_at("{at}estimates.{i}.unit") == "unit {question}"
+    }
   }
 
   expect shifts.int_at("shifts.size") == counted.size
