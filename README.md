@@ -49,13 +49,15 @@ A study goes from `draft` to `open` to `closed`. Below, S stands for `/studies/:
 | `GET /studies` | any member | | Their studies, newest first. Takes `limit`, and the last page's `next` as `from` |
 | `GET S` | coordinator, expert | | Its title and phase, and the caller's role |
 | `DELETE S` | coordinator | until closed | |
+| `PUT S/method` | coordinator | draft | `{cutoff?, optimise?}`: a number from 0 to 1, and true or false. One that's left out becomes 0 or false, as in a new study |
+| `GET S/method` | coordinator, expert | | What was set, and never what came of it |
 | `POST S/questions`, `PUT S/questions/:id` | coordinator | draft | `{text, unit?, scale?, answer?}`. An `answer` makes it a test. `scale` is `linear`, or `log` if the order of magnitude is in doubt |
 | `DELETE S/questions/:id` | coordinator | draft | |
 | `GET S/questions` | coordinator, expert | for an expert, once open | An expert isn't shown the answers |
 | `POST S/experts` | coordinator | until closed | `{name}` of an account |
 | `GET S/experts` | coordinator | | Each expert, with `has_submitted` |
 | `DELETE S/experts/:id` | coordinator | until they submit, or it closes | |
-| `POST S/open` | coordinator | draft | Needs a test and an unknown. It locks the questions and answers |
+| `POST S/open` | coordinator | draft | Needs a test and an unknown. It locks the questions, their answers and the method |
 | `PUT S/estimates` | expert | open | `{ranges: {QUESTION_ID: {low, middle, high}}}`, for every question. It replaces the last |
 | `GET S/estimates` | expert | | Their own ranges |
 | `POST S/close` | coordinator | open | Needs two submissions, and is final |

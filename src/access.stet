@@ -61,6 +61,16 @@ pub fn State.summaries(
   rows.page(cursor, limit, (id, study) => study.summary(id, caller.id))
 }
 
+// This is what was set. The cutoff that was used depends on secrets, so it's only in the reports.
+pub fn State.method(self, caller: SignedIn<Text>, study_id: Str) -> Method {
+  claim succeeds == @is_part_of(caller.id, study_id)
+  claim if succeeds {
+    @studies.row(study_id) is some(study) and identical(result, study.method)
+  }
+
+  @study_for(caller.id, study_id).method
+}
+
 pub data Expert { id: Text, name: Text, has_submitted: Bool }
 pub Expert is Json
 

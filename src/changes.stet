@@ -22,6 +22,21 @@ pub fn State.remove_study(edit self, tx: Tx, study_id: Str) {
   _ = @sheets.remove_range(:under(study_id))
 }
 
+pub fn State.set_method(edit self, tx: Tx, study_id: Str, method: Method) {
+  claim succeeds
+    == ((old @studies).row(study_id) is some(study)
+      and study.coordinator == tx.user_id
+      and study.phase == :draft)
+  claim if succeeds {
+    @studies.row(study_id) is some(study) and identical(study.method, method)
+  }
+
+  var study = @coordinated_by(tx.user_id, study_id)
+  study.check_is_draft()
+  study.method = method
+  @studies.put(study_id, study)
+}
+
 // ## Experts
 
 pub fn State.invite(edit self, tx: Tx, study_id: Str, name: Str) -> Expert {
@@ -157,7 +172,7 @@ fn bad_range(question_id: Str, take reason: error.Sentence) -> error.Error {
 
 // ## Phases
 
-// This locks the questions and their answers.
+// This locks the questions, their answers and the method.
 pub fn State.open_round(edit self, tx: Tx, study_id: Str) -> Summary {
   var study = @coordinated_by(tx.user_id, study_id)
   study.check_is_draft()

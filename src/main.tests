@@ -183,6 +183,7 @@ fn close_for(experts: [TestClient], coordinator: TestClient, study: Str, questio
 // two_worlds can't make these up, because none of them works in its scenes.
 fn try_refused_writes(outsider: TestClient, study: Str, question_id: Str) {
   expect outsider.post("{study}/close", "").status() >= 400
+  expect outsider.put("{study}/method", `{"cutoff":0.05}`).status() >= 400
   expect outsider.put("{study}/questions/{question_id}", `{"text":"How deep?"}`).status() >= 400
   expect outsider.delete("{study}/questions/{question_id}").status() >= 400
 }

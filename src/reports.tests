@@ -108,7 +108,7 @@ fn reads_by_cy(scene: Scene, answers: [F64?], from_bo: [(F64, F64, F64)]) -> Lis
   study_id = ann.post("{study}/close", "").text_at("id")
 
   var paths: List<Text> = [study]
-  for part in ["questions", "experts", "estimates", "results", "shifts"] {
+  for part in ["method", "questions", "experts", "estimates", "results", "shifts"] {
     paths.push("{study}/{part}")
   }
 

@@ -22,6 +22,7 @@ inline fn agree<T>(
 pub type Read =
   | summary
   | summaries(cursor: Text, limit: Int)
+  | method
   | experts
   | questions
   | ranges(expert_id: Text)
@@ -38,6 +39,7 @@ inline fn look_alike(
   match asked {
     :summary => agree(one, other, state => state.summary(caller, study_id))
     :summaries(cursor, limit) => agree(one, other, state => state.summaries(caller, cursor, limit))
+    :method => agree(one, other, state => state.method(caller, study_id))
     :experts => agree(one, other, state => state.experts(caller, study_id))
     :questions => agree(one, other, state => state.questions(caller, study_id))
     :ranges(expert_id) => agree(one, other, state => state.ranges(caller, study_id, expert_id))

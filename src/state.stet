@@ -6,6 +6,7 @@ import error
 import json { Json }
 import server/saved_state { Tx }
 import server/store
+import ./cutoffs { Method }
 import ./panel { Quantity, Sheet }
 import ./ranges { Range }
 
@@ -30,6 +31,7 @@ type Study {
   coordinator: Text,
   phase: Phase = :draft,
   experts: Map<Text, Text> = Map(),  // their names, by account id
+  method: Method = Method {},
 }
   // The coordinator knows the test answers.
   claim not @experts.has(@coordinator)
@@ -88,6 +90,16 @@ pub State is saved_state.Stored {
     kept_are_locked =
       tx.keeps_rule("questions and answers are locked once the round opens", are_locked)
     proved require kept_are_locked
+
+    // Otherwise a coordinator could choose the method whose results they liked.
+    is_method_locked = studies.all_changes(before.studies, (_, old_study, new_study) => {
+      (some(was), some(now)) = (old_study, new_study) else return true
+      now.phase == :draft or now.method == was.method
+    })
+
+    kept_is_method_locked =
+      tx.keeps_rule("the method is locked once the round opens", is_method_locked)
+    proved require kept_is_method_locked
 
     are_own = sheets.all_changes(before.sheets, ((study_id, expert_id), _, sheet) => {
       study = before.studies.get(study_id) else return false

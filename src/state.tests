@@ -100,6 +100,21 @@ test "an answer can't change as the round opens" {
   })
 }
 
+test "a method changes only in a draft, and not as the round opens" {
+  (from, to) = each(
+    (Phase.draft, Phase.draft),
+    (Phase.draft, Phase.open),
+    (Phase.open, Phase.open),
+    (Phase.open, Phase.closed),
+  )
+
+  method = each(Method { cutoff: 1e-300 }, Method { optimise: true })
+  expect is_allowed("ann", from, state => state.edit_study(study => {
+    study.phase = to
+    study.method = method
+  })) == (to == :draft)
+}
+
 test "only an expert gives their ranges, and only in an open round" {
   (user_id, owner) = (each("ann", "bo", "cy", "di"), each("ann", "bo", "di"))
   phase = each(Phase.all)

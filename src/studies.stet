@@ -2,6 +2,7 @@
 import json { Json }
 import server/http { Created, Reply, Request, Response, SignedIn }
 import server/verbs { Verbs }
+import ./cutoffs { Method }
 import ./reports { Removal, Results }
 import ./state { database, Summary, Title }
 
@@ -10,6 +11,10 @@ pub fn add_routes(edit router: http.Router<Text>) {
   router.read("GET /studies", list)
   router.read("GET /studies/:study_id", show)
   router.write("DELETE /studies/:study_id", remove)
+
+  // allow(mass-assignment): a Method has only what the coordinator chooses.
+  router.write("PUT /studies/:study_id/method", set_method)
+  router.read("GET /studies/:study_id/method", show_method)
   router.write("POST /studies/:study_id/open", open)
   router.write("POST /studies/:study_id/close", close)
   router.read("GET /studies/:study_id/results", results)
@@ -48,6 +53,17 @@ fn remove(caller: SignedIn<Text>, request: Request, study_id: Str) -> Response {
     state.remove_study(tx, study_id)
     http.empty(204)
   })
+}
+
+fn set_method(caller: SignedIn<Text>, request: Request, study_id: Str, method: Method) -> Response {
+  database.write(request, caller, (state, tx) => {
+    state.set_method(tx, study_id, method)
+    http.json_of(200, method)
+  })
+}
+
+fn show_method(caller: SignedIn<Text>, request: Request, study_id: Str) -> Method {
+  database.read(request, state => state.method(caller, study_id))
 }
 
 fn open(caller: SignedIn<Text>, request: Request, study_id: Str) -> Response {

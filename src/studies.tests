@@ -1,5 +1,9 @@
+import tasks
 import server/scenarios { anonymous, kill, start }
-import ./scenes { Scene, answered_study, create_study, invite, refusal, sign_up, with_server }
+import ./scenes {
+  Scene, answered_study, bo_ranges, create_study, draft_study, estimate, invite, refusal, sign_up,
+  with_server,
+}
 
 test "a new study is a draft, and is saved once for each idempotency key" with scenarios {
   with_server(() => {
@@ -45,5 +49,83 @@ test "a coordinator can delete a study that hasn't closed" with scenarios {
     expect ann.delete(study).status() == 204
     expect ann.get(study).status() == 404 and bo.get("{study}/estimates").status() == 404
     expect bo.get("/studies").int_at("studies.size") == 0
+  })
+}
+
+const no_method = `{"cutoff":0,"optimise":false}`
+
+test "setting the method replaces all of it, and outlasts a restart" with scenarios {
+  with_server(() => {
+    Scene { ann, study, .. } = draft_study()
+    path = "{study}/method"
+    expect ann.get(path).body == no_method
+
+    saved = ann.put(path, `{"cutoff":0.05}`)
+    expect saved.status() == 200 and saved.body == `{"cutoff":0.05,"optimise":false}`
+    expect ann.put(path, `{"optimise":true}`).body == `{"cutoff":0,"optimise":true}`
+    expect ann.get(path).body == `{"cutoff":0,"optimise":true}`
+    expect ann.put(path, `{}`).body == no_method
+    expect ann.put(path, `{"cutoff":1,"optimise":true}`).status() == 200
+
+    kill()
+    start([])
+    expect ann.get(path).body == `{"cutoff":1,"optimise":true}`
+  })
+}
+
+test "a bad method is refused, with its field" with scenarios {
+  with_server(() => {
+    Scene { ann, study, .. } = draft_study()
+    (body, field) = each(
+      (`{"cutoff":-0.1}`, "cutoff"),
+      (`{"cutoff":1.5}`, "cutoff"),
+      (`{"cutoff":"0.05"}`, "cutoff"),
+      (`{"cutoff":1e999}`, "cutoff"),
+      (`{"cutoff":null}`, "cutoff"),
+      (`{"cutoff":0.05,"optimise":"true"}`, "optimise"),
+      (`{"optimize":true}`, "optimize"),
+    )
+
+    refused = ann.put("{study}/method", body)
+    expect refused.status() == 400 and refused.text_at("field") == field
+    expect ann.get("{study}/method").body == no_method
+  })
+}
+
+test "everyone in a study reads its method, and only a draft's coordinator sets it" with scenarios {
+  with_server(() => {
+    Scene { ann, bo, cy, study, .. } = draft_study()
+    (path, stranger) = ("{study}/method", sign_up("di"))
+    chosen = `{"cutoff":0.05,"optimise":true}`
+    expect ann.put(path, chosen).body == chosen
+
+    for phase in ["draft", "open", "closed"] {
+      if phase == "open" { _ = ann.post("{study}/open", "") }
+      if phase == "closed" {
+        for expert in [bo, cy] { _ = estimate(expert, study, bo_ranges) }
+        _ = ann.post("{study}/close", "")
+      }
+
+      expect ann.get(study).text_at("phase") == phase
+      if phase != "draft" { expect refusal(ann.put(path, no_method)) == "409 locked" }
+      expect refusal(bo.put(path, no_method)) == "403 not_coordinator"
+      expect stranger.put(path, no_method).status() == 404 and stranger.get(path).status() == 404
+      expect ann.get(path).body == chosen and bo.get(path).body == chosen
+    }
+  })
+}
+
+test "a method that arrives as the round opens is either kept or refused" with scenarios {
+  with_server(() => {
+    Scene { ann, study, .. } = draft_study()
+    chosen = `{"cutoff":0.05,"optimise":true}`
+    calls = [("POST", "{study}/open", ""), ("PUT", "{study}/method", chosen)]
+    statuses = simulate(only: [], () => {
+      tasks.map(calls, ((method, path, body)) => ann.call(method, path, body).status())
+    })
+
+    expect statuses == [200, 200] or statuses == [200, 409]
+    expect ann.get(study).text_at("phase") == "open"
+    expect ann.get("{study}/method").body == if statuses[1] == 200 { chosen } else { no_method }
   })
 }
