@@ -214,6 +214,7 @@ fn State.unseal(self, user_id: Str, study_id: Str) -> Record {
 
 fn State.record_of(self, study_id: Str, study: Study) -> Record {
   claim identical(result.questions, @questions_of(study_id))
+  claim identical(result.method, study.method)
 
   // It has everyone on the panel who submitted, and nobody else, each with their own sheet.
   claim {
@@ -228,7 +229,13 @@ fn State.record_of(self, study_id: Str, study: Study) -> Record {
       }
   }
 
-  var record = Record { questions: @questions_of(study_id), experts: [], sheets: [] }
+  var record = Record {
+    questions: @questions_of(study_id),
+    experts: [],
+    sheets: [],
+    method: study.method,
+  }
+
   for id, name in study.experts {
     record.sheets.push(@sheets.get((study_id, id)) else continue)
     record.experts.push(Person { id, name })

@@ -11,8 +11,9 @@ fn sign_up_panel() -> Panel {
 }
 
 // Closes a study with a test for each answer, and then one unknown. Returns its path.
-fn Panel.close_study(self, answers: [F64], sheets: [List<Row>]) -> Text {
+fn Panel.close_study(self, method: Str?, answers: [F64], sheets: [List<Row>]) -> Text {
   study = create_study(@ann)
+  if method is some(body) { expect @ann.put("{study}/method", body).status() == 200 }
   for answer in answers { _ = ask(@ann, study, "How far did it sink?", answer) }
   _ = ask(@ann, study, "How far will it sink?")
   expect @ann.post("{study}/open", "").status() == 200
@@ -26,14 +27,15 @@ fn Panel.close_study(self, answers: [F64], sheets: [List<Row>]) -> Text {
 }
 
 // Bo and Cy are well calibrated, Dee is poorly, and Eli misses every test.
-fn Panel.close_ten_tests(self) -> Text {
+fn Panel.close_ten_tests(self, method: Str?, from_eli: Row = (60.0, 80.0, 100.0)) -> Text {
   @close_study(
+    method,
     [4.0, 11.0, 13.0, 16.0, 19.0, 22.0, 24.0, 27.0, 29.0, 36.0],
     [
       List.filled(10, (0.0, 20.0, 40.0)) + [(20.0, 40.0, 70.0)],
       List.filled(10, (9.0, 17.0, 28.0)) + [(25.0, 35.0, 50.0)],
       List.filled(10, (18.0, 25.0, 42.0)) + [(5.0, 15.0, 30.0)],
-      List.filled(10, (40.0, 41.0, 42.0)) + [(60.0, 80.0, 100.0)],
+      List.filled(10, (40.0, 41.0, 42.0)) + [from_eli],
     ],
   )
 }
@@ -53,6 +55,16 @@ fn pooled(reply: Reply, at: Str = "") -> Text {
   figures(reply, "{at}estimates.0.pooled", ["low", "middle", "high"])
 }
 
+fn cutoff(reply: Reply, at: Str = "") -> Text {
+  is_met = json.decode<Bool>(reply.json_at("{at}cutoff_met"))
+  "{figure(reply, "{at}cutoff_used")}, {if is_met { "met" } else { "lowered" }}"
+}
+
+fn weights(reply: Reply, at: Str = "") -> Text {
+  count = reply.int_at("{at}scores.size")
+  List.filled_by(count, expert => figure(reply, "{at}scores.{expert}.weight")).join(", ")
+}
+
 fn score(reply: Reply, path: Str) -> Text {
   names = ["up_to_low", "low_to_middle", "middle_to_high", "above_high"]
   counts = figures(reply, "{path}.intervals", names)
@@ -67,14 +79,87 @@ fn expect_equal_weights(results: Reply) {
 test "with no method set, the pool is as it was, and has a score" with scenarios {
   with_server(() => {
     panel = sign_up_panel()
-    study = panel.close_ten_tests()
+    study = panel.close_ten_tests(none)
+    expect panel.ann.get("{study}/method").body == `{"cutoff":0,"optimise":false}`
     results = panel.ann.get("{study}/results")
     expect score(results, "scores.0") == "0, 5, 5, 0; 0.550455, 0.042620"
     expect score(results, "scores.1") == "1, 3, 4, 2; 0.313518, 0.612878"
     expect score(results, "scores.2") == "4, 3, 3, 0; 0.008214, 0.524397"
     expect score(results, "scores.3") == "10, 0, 0, 0; 0.000000, 2.640571"
+    expect cutoff(results) == "0, met"
     expect pooled(results) == "18.098306, 35.109195, 63.532581"
     expect score(results, "pool_score") == "1, 3, 5, 1; 0.707082, 0.260834"
     expect_equal_weights(results)
+  })
+}
+
+test "an expert below the cutoff has no weight, and sets no ends for an unknown" with scenarios {
+  with_server(() => {
+    panel = sign_up_panel()
+    results = panel.ann.get("{panel.close_ten_tests(`{"cutoff":0.005}`)}/results")
+    expect weights(results) == "0.106679, 0.873734, 0.019587, 0"
+    expect score(results, "scores.3") == "10, 0, 0, 0; 0.000000, 2.640571"
+    expect results.json_at("cutoff_used") == "0.005" and results.json_at("cutoff_met") == "true"
+    expect pooled(results) == "18.587320, 35.107635, 59.658860"
+    expect_equal_weights(results)
+
+    study = panel.close_ten_tests(`{"cutoff":0.005}`, from_eli: (1e15, 2e15, 3e15))
+    vast = panel.ann.get("{study}/results")
+    expect pooled(vast, "equal_weights.") != pooled(results, "equal_weights.")
+    expect all_but_equal_estimate(vast) == all_but_equal_estimate(results)
+  })
+}
+
+fn all_but_equal_estimate(results: Reply) -> Text {
+  results.body
+    .replace(results.json_at("equal_weights.estimates.0.pooled"), "")
+    .replace(results.text_at("estimates.0.question"), "")
+}
+
+fn expect_bo_alone(results: Reply) {
+  expect weights(results) == "1, 0, 0, 0" and pooled(results) == "20, 40, 70"
+  for part in ["intervals", "calibration", "information"] {
+    expect results.json_at("pool_score.{part}") == results.json_at("scores.0.{part}")
+  }
+}
+
+test "a cutoff that keeps one expert is lowered without them" with scenarios {
+  with_server(() => {
+    panel = sign_up_panel()
+    study = panel.close_ten_tests(`{"cutoff":0.4}`)
+    (results, shifts) = (panel.ann.get("{study}/results"), panel.ann.get("{study}/shifts"))
+    expect_bo_alone(results)
+    expect cutoff(results) == "0.400000, met"
+
+    expect shifts.text_at("shifts.0.without.name") == "bo"
+    expect cutoff(shifts, "shifts.0.") == "0.313518, lowered"
+    expect pooled(shifts, "shifts.0.") == "25, 35, 50"
+  })
+}
+
+test "a cutoff that nobody reaches is lowered to the best calibration" with scenarios {
+  with_server(() => {
+    panel = sign_up_panel()
+    results = panel.ann.get("{panel.close_ten_tests(`{"cutoff":0.6}`)}/results")
+    expect_bo_alone(results)
+    expect cutoff(results) == "0.550455, lowered"
+  })
+}
+
+test "experts whose calibrations differ only by rounding are kept together" with scenarios {
+  with_server(() => {
+    panel = sign_up_panel()
+    from_bo = List.filled(4, (0.0, 10.0, 20.0)) + [(20.0, 40.0, 70.0)]
+    from_cy = List.filled(2, (26.0, 30.0, 40.0))
+      + [(10.0, 20.0, 30.0), (20.0, 30.0, 40.0), (5.0, 15.0, 30.0)]
+    study = panel.close_study(`{"cutoff":0.5}`, [5.0, 15.0, 25.0, 25.0], [from_bo, from_cy])
+
+    results = panel.ann.get("{study}/results")
+    expect score(results, "scores.0").starts_with("0, 1, 1, 2; 0.076524,")
+    expect score(results, "scores.1").starts_with("2, 1, 1, 0; 0.076524,")
+    expect cutoff(results) == "0.076524, lowered"
+    expect weights(results) == "0.415301, 0.584699"
+    expect pooled(results) == "5.531111, 23.689041, 66.333115"
+    expect score(results, "pool_score") == "0, 2, 2, 0; 0.839185, 0.074233"
   })
 }

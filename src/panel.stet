@@ -1,8 +1,9 @@
 // The whole method: from a study's questions and its experts' ranges to scores and pooled ranges.
+import ./cutoffs { Choice, Method }
 import ./distributions { Scale }
 import ./pooling { Pooled, pool }
 import ./ranges { Interval, Range, Value, falls_in }
-import ./scoring { PoolScore, Score, Test, score_experts, score_pool }
+import ./scoring { PoolScore, Score, Test, score_experts, score_pool, weigh }
 
 // What a question asks about. It's a test if the answer is known, and otherwise an unknown.
 pub data Quantity { scale: Scale, answer: Value? }
@@ -14,25 +15,33 @@ pub type Sheet = List<Range>
 pub data Outcome {
   scores: List<Score>,    // by expert
   pooled: List<Pooled?>,  // by question, and none for a test
-  pool_score: PoolScore,
+  choice: Choice,
 }
 
-pub fn combine(quantities: [Quantity], sheets: [Sheet]) -> Outcome {
+pub fn combine(quantities: [Quantity], sheets: [Sheet], method: Method) -> Outcome {
   require not sheets.is_empty() and sheets.all(sheet => sheet.size == quantities.size)
   require quantities.any(quantity => quantity.answer is not none)
 
-  claim identical(result.scores, score_experts(tests_among(quantities, sheets), sheets.size))
+  claim {
+    asked = tests_among(quantities, sheets)
+    uncut = score_experts(asked, sheets.size)
+    identical(result.choice, method.choose(asked, uncut))
+      and identical(result.scores, weigh(uncut, result.choice.cutoff_used))
+  }
+
   claim result.pooled.size == quantities.size
   claim every at, quantity in quantities {
     (result.pooled[at] is none) == (quantity.answer is not none)
   }
 
-  // An unknown is pooled from the ranges that were given for it, by the weights that are reported.
+  // An unknown is pooled from the kept experts' ranges for it, by the weights that are reported.
   claim every at, quantity in quantities {
     if result.pooled[at] is some(found) {
+      counted = kept_experts(result.scores, result.choice.cutoff_used)
+      ranges = ranges_for(at, counted.map(expert => sheets[expert]))
       identical(
         found,
-        pool(quantity.scale, ranges_for(at, sheets), result.scores.map(score => score.weight)),
+        pool(quantity.scale, ranges, counted.map(expert => result.scores[expert].weight)),
       )
     }
   }
@@ -46,7 +55,9 @@ pub fn combine(quantities: [Quantity], sheets: [Sheet]) -> Outcome {
   }
 
   tests = tests_among(quantities, sheets)
-  scores = score_experts(tests, sheets.size)
+  scored = score_experts(tests, sheets.size)
+  choice = method.choose(tests, scored)
+  scores = weigh(scored, choice.cutoff_used)
   prove every expert, sheet in sheets {
     every interval: Interval {
       scores[expert].intervals.count(interval) == answers_in(interval, quantities, sheet)
@@ -55,9 +66,15 @@ pub fn combine(quantities: [Quantity], sheets: [Sheet]) -> Outcome {
     counts_agree(quantities.size, quantities, sheets, expert, interval)
   }
 
-  weights = scores.map(score => score.weight)
-  pooled = pool_unknowns(quantities, sheets, weights)
-  Outcome { scores, pooled, pool_score: score_pool(tests, weights) }
+  // A weight of 0 isn't enough to leave an expert out, since their ranges would still set the ends.
+  kept = kept_experts(scores, choice.cutoff_used)
+  weights = kept.map(expert => scores[expert].weight)
+  pooled = pool_unknowns(quantities, kept.map(expert => sheets[expert]), weights)
+  Outcome { scores, pooled, choice }
+}
+
+fn kept_experts(scores: [Score], cutoff: F64) -> List<Int> {
+  List.filled_by(scores.size, expert => expert).filter(expert => scores[expert].is_kept(cutoff))
 }
 
 // A plain average of everyone's distributions, to compare the weighted one with.
@@ -85,15 +102,21 @@ fn pool_unknowns(quantities: [Quantity], sheets: [Sheet], weights: [F64]) -> Lis
 }
 
 // Starts again without one expert, and doesn't just share out their weight. Their ranges also set
-// the ends of the others' distributions, and so had a part in everyone's information.
-pub fn combine_without(quantities: [Quantity], sheets: [Sheet], expert: Size) -> Outcome {
+// the ends of the others' distributions, and so had a part in everyone's information. The cutoff is
+// chosen again too, so someone who was cut may come back.
+pub fn combine_without(
+  quantities: [Quantity],
+  sheets: [Sheet],
+  method: Method,
+  expert: Size,
+) -> Outcome {
   require sheets.size >= 2 and expert < sheets.size
 
-  claim identical(result, combine(quantities, sheets[..expert] + sheets[expert + 1..]))
+  claim identical(result, combine(quantities, sheets[..expert] + sheets[expert + 1..], method))
 
   var others = copy sheets
   _ = others.remove(expert)
-  combine(quantities, others)
+  combine(quantities, others, method)
 }
 
 fn tests_among(quantities: [Quantity], sheets: [Sheet]) -> List<Test> {
@@ -128,8 +151,9 @@ pub spec fn answers_in(interval: Interval, quantities: [Quantity], sheet: [Range
   })
 }
 
-// Whatever the experts say about the unknowns, their scores and weights are the same.
-pub proof fn only_tests_are_scored(quantities: [Quantity], a: [Sheet], b: [Sheet]) {
+// Whatever the experts say about the unknowns, their scores and weights are the same, and so are
+// the cutoff and the pool's score.
+pub proof fn only_tests_are_scored(quantities: [Quantity], method: Method, a: [Sheet], b: [Sheet]) {
   require not a.is_empty() and a.size == b.size
   require a.all(sheet => sheet.size == quantities.size)
   require b.all(sheet => sheet.size == quantities.size)
@@ -138,8 +162,9 @@ pub proof fn only_tests_are_scored(quantities: [Quantity], a: [Sheet], b: [Sheet
     if quantity.answer is not none { identical(ranges_for(at, a), ranges_for(at, b)) }
   }
 
-  claim if combine(quantities, a) returns one and combine(quantities, b) returns other {
-    identical(one.scores, other.scores)
+  claim if combine(quantities, a, method) returns one
+      and combine(quantities, b, method) returns other {
+    identical(one.scores, other.scores) and identical(one.choice, other.choice)
   }
 
   same_tests(quantities.size, quantities, a, b)

@@ -52,7 +52,7 @@ fn Outcome.values(self, question: Size) -> List<F64> {
 }
 
 test "a study of three experts matches the reference" {
-  outcome = combine(quantities, sheets())
+  outcome = combine(quantities, sheets(), Method {})
   scores = outcome.scores
   expect are_near(scores.map(score => score.calibration), [
     0.808036082706, 0.0207122197344, 0.808036082706,
@@ -77,14 +77,14 @@ test "the plain version that the routes are compared with matches the reference 
 }
 
 test "removing the vague expert changes how the other two compare" {
-  outcome = combine_without(quantities, sheets(), 2)
+  outcome = combine_without(quantities, sheets(), Method {}, 2)
   expect are_near(outcome.scores.map(score => score.weight), [0.661936505279, 0.338063494721])
   expect are_near(outcome.values(1), [21.0039203149, 56.0622784491, 99.165116889])
   expect are_near(outcome.values(4), [1121.69913506, 33717.0402837, 383407.919904])
 }
 
 test "removing one of two experts leaves the other's ranges" {
-  outcome = combine_without(quantities, sheets()[..2], 0)
+  outcome = combine_without(quantities, sheets()[..2], Method {}, 0)
   expect outcome.scores[0].weight == 1.0 and outcome.values(4) == [2e5, 3e5, 4e5]
 }
 
@@ -99,9 +99,21 @@ test "weights are above zero and add up to 1, and the pool's score is finite" (
   is_allowed = scale.allows(answer) and all.all(range => scale.allows(range.low))
   chosen = if is_allowed { scale } else { Scale.linear }
   asked = [Quantity { scale: chosen, answer }, Quantity { scale: chosen, answer: none }]
-  outcome = combine(asked, all.map(range => [range, range]))
+  outcome = combine(asked, all.map(range => [range, range]), Method {})
   weights = outcome.scores.map(score => score.weight)
   expect weights.all(weight => weight > 0.0) and weights.sum().is_near(1.0, 1e-12)
-  expect 0.0 < outcome.pool_score.calibration <= 1.0
-    and 0.018 < outcome.pool_score.information < 1e3
+  expect 0.0 < outcome.choice.pool_score.calibration <= 1.0
+    and 0.018 < outcome.choice.pool_score.information < 1e3
+}
+
+test "a cutoff within one part in a billion of a calibration is reached" {
+  calibrations = combine(quantities, sheets(), Method {}).scores.map(score => score.calibration)
+  over = each(-1e-3, 0.0, 0.9e-9, 1.1e-9)
+  method = Method { cutoff: calibrations[1] * (1.0 + over) }
+  expect (combine(quantities, sheets(), method).scores[1].weight > 0.0) == (over < 1e-9)
+
+  highest = Method { cutoff: calibrations[0] * (1.0 + over) }
+  Choice { cutoff_used, cutoff_met, .. } = combine(quantities, sheets(), highest).choice
+  expect cutoff_met == (over < 1e-9)
+  expect if cutoff_met { cutoff_used == highest.cutoff } else { cutoff_used < highest.cutoff }
 }

@@ -2,6 +2,7 @@
 // rows that can no longer change.
 import format
 import json { Json }
+import ./cutoffs { Choice, Method }
 import ./panel { Outcome, Quantity, Sheet, average, combine, combine_without }
 import ./pooling { Pooled }
 import ./scoring { PoolScore, Score }
@@ -10,7 +11,12 @@ import ./state { Question }
 pub data Person is Json { id: Text, name: Text }
 
 // All that a study closed with. It has only the experts who gave their ranges.
-pub data Record { questions: List<(Text, Question)>, experts: List<Person>, sheets: List<Sheet> }
+pub data Record {
+  questions: List<(Text, Question)>,
+  experts: List<Person>,
+  sheets: List<Sheet>,
+  method: Method,
+}
 
 fn Record.quantities(self) -> List<Quantity> {
   claim result.size == @questions.size
@@ -26,7 +32,7 @@ pub data EqualWeights is Json { pool_score: PoolScore, estimates: List<Estimate>
 pub data Results is Json {
   scores: List<ExpertScore>,
   estimates: List<Estimate>,
-  pool_score: PoolScore,
+  choice: format.Flat<Choice>,
   equal_weights: EqualWeights,
 }
 
@@ -34,10 +40,10 @@ pub fn Record.results(self) -> Results {
   require @experts.size == @sheets.size
 
   claim {
-    outcome = combine(@quantities(), @sheets)
+    outcome = combine(@quantities(), @sheets, @method)
     are_named(result.scores, @experts, outcome)
       and are_estimates(result.estimates, @questions, @questions.size, outcome.pooled)
-      and identical(result.pool_score, outcome.pool_score)
+      and identical(result.choice.value, outcome.choice)
   }
 
   claim {
@@ -46,12 +52,12 @@ pub fn Record.results(self) -> Results {
       and identical(result.equal_weights.pool_score, equal.pool_score)
   }
 
-  outcome = combine(@quantities(), @sheets)
+  outcome = combine(@quantities(), @sheets, @method)
   equal = average(@quantities(), @sheets)
   Results {
     scores: named_scores(@experts, outcome),
     estimates: estimates_of(@questions, outcome.pooled),
-    pool_score: outcome.pool_score,
+    choice: format.Flat(outcome.choice),
     equal_weights: EqualWeights {
       pool_score: equal.pool_score,
       estimates: estimates_of(@questions, equal.pooled),
@@ -85,7 +91,7 @@ pub data Removal is Json {
   without: Person,
   scores: List<ExpertScore>,
   estimates: List<ShiftedEstimate>,
-  pool_score: PoolScore,
+  choice: format.Flat<Choice>,
 }
 
 // What the results would have been without each expert in turn.
@@ -94,23 +100,23 @@ pub fn Record.removals(self) -> List<Removal> {
 
   claim result.size == @experts.size
   claim every at, removal in result {
-    whole = combine(@quantities(), @sheets)
-    outcome = combine(@quantities(), @sheets.without(at))
+    whole = combine(@quantities(), @sheets, @method)
+    outcome = combine(@quantities(), @sheets.without(at), @method)
     identical(removal.without, @experts[at])
       and are_named(removal.scores, @experts.without(at), outcome)
       and are_shifts(removal.estimates, @questions, @questions.size, whole, outcome)
-      and identical(removal.pool_score, outcome.pool_score)
+      and identical(removal.choice.value, outcome.choice)
   }
 
   quantities = @quantities()
-  whole = combine(quantities, @sheets)
+  whole = combine(quantities, @sheets, @method)
   List.filled_by(@experts.size, removed => {
-    outcome = combine_without(quantities, @sheets, removed)
+    outcome = combine_without(quantities, @sheets, @method, removed)
     var others = copy @experts
     without = others.remove(removed)
     estimates = shifted_estimates(@questions, whole, outcome)
     scores = named_scores(others, outcome)
-    Removal { without, scores, estimates, pool_score: outcome.pool_score }
+    Removal { without, scores, estimates, choice: format.Flat(outcome.choice) }
   })
 }
 

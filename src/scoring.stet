@@ -18,10 +18,10 @@ pub data Score is Json {
   intervals: Tally,
   calibration: F64,  // from 0 to 1, for whether the answers fell where the expert said they would
   information: F64,  // above 0, for how narrow the ranges were on average
-  weight: F64,       // calibration times information, as a share of the panel's total
+  weight: F64,       // calibration times information, as a share of the total of those who are kept
 }
 
-// Returns a score for each expert, in the order of the tests' ranges.
+// Returns a score for each expert, in the order of the tests' ranges. Nobody is cut.
 pub fn score_experts(tests: [Test], expert_count: Size) -> List<Score> {
   require not tests.is_empty() and expert_count > 0
   require tests.all(test => test.ranges.size == expert_count)
@@ -40,11 +40,27 @@ pub fn score_experts(tests: [Test], expert_count: Size) -> List<Score> {
       tally(tests.map(test => Attempt { range: test.ranges[expert], answer: test.answer }))
     calibration = calibration_of(intervals)
     information = spreads.sum(spread => spread[expert].information()) / F64(tests.size)
-    Score { intervals, calibration, information, weight: calibration * information }
+    Score { intervals, calibration, information, weight: 0.0 }
   })
 
-  total = scores.sum(score => score.weight)
-  scores.map(score => Score { ..score, weight: score.weight / total })
+  weigh(scores, 0.0)
+}
+
+// Whether `figure` is at least `bar`. Within one part in a billion they're equal, since the same
+// figure can come out differently in its last digits.
+pub fn reaches(figure: F64, bar: F64) -> Bool { figure >= bar or bar - figure <= 1e-9 * bar }
+
+pub fn Score.is_kept(self, cutoff: F64) -> Bool { reaches(@calibration, cutoff) }
+
+// Shares all of the weight among the experts who are kept.
+pub fn weigh(scores: [Score], cutoff: F64) -> List<Score> {
+  total = scores
+    .filter(score => score.is_kept(cutoff))
+    .sum(score => score.calibration * score.information)
+  scores.map(score => {
+    weight = if score.is_kept(cutoff) { score.calibration * score.information / total } else { 0.0 }
+    Score { ..score, weight }
+  })
 }
 
 pub data PoolScore is Json { intervals: Tally, calibration: F64, information: F64 }
