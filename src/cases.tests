@@ -140,7 +140,8 @@ test "a cutoff that keeps one expert is lowered without them" with scenarios {
 test "a cutoff that nobody reaches is lowered to the best calibration" with scenarios {
   with_server(() => {
     panel = sign_up_panel()
-    results = panel.ann.get("{panel.close_ten_tests(`{"cutoff":0.6}`)}/results")
+    method = each(`{"cutoff":0.6}`, `{"cutoff":0.6,"optimise":true}`)
+    results = panel.ann.get("{panel.close_ten_tests(method)}/results")
     expect_bo_alone(results)
     expect cutoff(results) == "0.550455, lowered"
   })
@@ -152,7 +153,8 @@ test "experts whose calibrations differ only by rounding are kept together" with
     from_bo = List.filled(4, (0.0, 10.0, 20.0)) + [(20.0, 40.0, 70.0)]
     from_cy = List.filled(2, (26.0, 30.0, 40.0))
       + [(10.0, 20.0, 30.0), (20.0, 30.0, 40.0), (5.0, 15.0, 30.0)]
-    study = panel.close_study(`{"cutoff":0.5}`, [5.0, 15.0, 25.0, 25.0], [from_bo, from_cy])
+    method = each(`{"cutoff":0.5}`, `{"cutoff":0.5,"optimise":true}`)
+    study = panel.close_study(method, [5.0, 15.0, 25.0, 25.0], [from_bo, from_cy])
 
     results = panel.ann.get("{study}/results")
     expect score(results, "scores.0").starts_with("0, 1, 1, 2; 0.076524,")
@@ -161,5 +163,44 @@ test "experts whose calibrations differ only by rounding are kept together" with
     expect weights(results) == "0.415301, 0.584699"
     expect pooled(results) == "5.531111, 23.689041, 66.333115"
     expect score(results, "pool_score") == "0, 2, 2, 0; 0.839185, 0.074233"
+  })
+}
+
+test "optimising uses the cutoff with the best pool, and doesn't tell the experts" with scenarios {
+  with_server(() => {
+    panel = sign_up_panel()
+    study = panel.close_ten_tests(`{"optimise":true}`)
+    results = panel.ann.get("{study}/results")
+    expect cutoff(results) == "0.313518, met"
+    expect weights(results) == "0.108811, 0.891189, 0, 0"
+    expect pooled(results) == "23.226988, 35.419450, 59.560065"
+    expect score(results, "pool_score") == "1, 3, 5, 1; 0.707082, 0.277484"
+    expect_equal_weights(results)
+    expect panel.experts[1].get("{study}/method").body == `{"cutoff":0,"optimise":true}`
+  })
+}
+
+test "optimising starts again without each expert, so one who was cut comes back" with scenarios {
+  with_server(() => {
+    panel = sign_up_panel()
+    shifts = panel.ann.get("{panel.close_ten_tests(`{"optimise":true}`)}/shifts")
+    expect shifts.text_at("shifts.0.without.name") == "bo"
+    expect cutoff(shifts, "shifts.0.") == "0.008214, met"
+    expect weights(shifts, "shifts.0.") == "0.980901, 0.019099, 0"
+    expect pooled(shifts, "shifts.0.") == "19.436799, 34.801053, 49.973544"
+    expect figure(shifts, "shifts.0.pool_score.information") == "0.375693"
+
+    expect shifts.text_at("shifts.1.without.name") == "cy"
+    expect cutoff(shifts, "shifts.1.") == "0.550455, met"
+    expect pooled(shifts, "shifts.1.") == "20, 40, 70"
+  })
+}
+
+test "optimising tries only the calibrations that reach the study's cutoff" with scenarios {
+  with_server(() => {
+    panel = sign_up_panel()
+    results = panel.ann.get("{panel.close_ten_tests(`{"cutoff":0.4,"optimise":true}`)}/results")
+    expect_bo_alone(results)
+    expect cutoff(results) == "0.550455, met"
   })
 }

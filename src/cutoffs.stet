@@ -16,17 +16,36 @@ pub data Choice is Json { cutoff_used: F64, cutoff_met: Bool, pool_score: PoolSc
 pub fn Method.choose(self, tests: [Test], scores: [Score]) -> Choice {
   require not scores.is_empty()
 
-  best = best_calibration(scores)
+  best = greatest(scores.map(score => score.calibration))
   cutoff_met = reaches(best, @cutoff)
-  cutoff_used: F64 = if cutoff_met { @cutoff } else { best }
-  pool_score = score_pool(tests, weigh(scores, cutoff_used).map(score => score.weight))
-  Choice { cutoff_used, cutoff_met, pool_score }
+  least: F64 = if cutoff_met { @cutoff } else { best }
+  cutoffs: List<F64> = if @optimise {
+    scores.filter(score => score.is_kept(least)).map(score => score.calibration)
+  } else {
+    [least]
+  }
+
+  best_choice(cutoffs.map(cutoff_used => {
+    pool_score = score_pool(tests, weigh(scores, cutoff_used).map(score => score.weight))
+    Choice { cutoff_used, cutoff_met, pool_score }
+  }))
 }
 
-fn best_calibration(scores: [Score]) -> F64 {
-  require not scores.is_empty()
+fn Choice.merit(self) -> F64 { @pool_score.calibration * @pool_score.information }
 
-  var best = scores[0].calibration
-  for score in scores { best = max(best, score.calibration) }
-  best
+// Of those that tie with the greatest merit, returns the one with the highest cutoff.
+fn best_choice(choices: [Choice]) -> Choice {
+  require not choices.is_empty()
+
+  most = greatest(choices.map(choice => choice.merit()))
+  tied = choices.filter(choice => reaches(choice.merit(), most))
+  tied.max_by(choice => choice.cutoff_used) else panic("the greatest merit reaches itself")
+}
+
+fn greatest(figures: [F64]) -> F64 {
+  require not figures.is_empty()
+
+  var most = figures[0]
+  for figure in figures { most = max(most, figure) }
+  most
 }

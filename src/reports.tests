@@ -232,10 +232,12 @@ test "the result without an expert is that of a study in which they gave nothing
     Scene { ann, bo, cy, .. } = draft_study()
     experts = [bo, cy, sign_up("di")]
     rows = [bo_ranges, cy_ranges, [(-50.0, 12.0, 80.0), (0.0, 50.0, 300.0)]]
+    method = each(`{}`, `{"cutoff":0.2}`, `{"cutoff":0.9}`, `{"optimise":true}`)
 
     // In each of the first three studies, one expert gives nothing. In the last, they all answer.
     studies = List.filled_by(4, absent => {
       study = create_study(ann)
+      expect ann.put("{study}/method", method).status() == 200
       _ = ask(ann, study, "How far did Pluit sink in 2010?", 11.25)
       _ = ask(ann, study, "How far will it sink by 2050?")
       _ = ann.post("{study}/open", "")
@@ -252,7 +254,7 @@ test "the result without an expert is that of a study in which they gave nothing
     for at, expert in experts {
       results = ann.get("{studies[at]}/results")
       expect shifts.text_at("shifts.{at}.without.name") == expert.name
-      for part in ["scores", "estimates.0.pooled", "pool_score"] {
+      for part in ["scores", "estimates.0.pooled", "cutoff_used", "cutoff_met", "pool_score"] {
         expect shifts.json_at("shifts.{at}.{part}") == results.json_at(part)
       }
     }
