@@ -1,13 +1,19 @@
 // A slow, plain version of the whole method, written from README.md. It uses the program's types,
 // but none of its code.
 import math { pi }
+import ./cutoffs { Method }
 import ./panel { Quantity, Sheet }
 
 const levels = [0.0, 0.05, 0.5, 0.95, 1.0]
 
 pub data Score { counts: [Int; 4], calibration: F64, information: F64, weight: F64 }
 
-pub data Study { quantities: List<Quantity>, sheets: List<Sheet>, has_equal_weights: Bool = false }
+pub data Study {
+  quantities: List<Quantity>,
+  sheets: List<Sheet>,
+  method: Method = Method {},
+  has_equal_weights: Bool = false,
+}
 
 fn Study.position(self, question: Size, value: F64) -> F64 {
   if @quantities[question].scale == :log { value.ln() } else { value }
@@ -31,9 +37,19 @@ fn Study.points(self, question: Size, expert: Size) -> [F64; 5] {
   ]
 }
 
-// The upper tail of chi-square with three degrees of freedom, from the lower tail's series.
+// The upper tail of chi-square with three degrees of freedom, from the lower tail's series. Far
+// out, a continued fraction keeps the digits that are needed to tell whether two of them tie.
 fn p_value(statistic: F64) -> F64 {
   x = statistic / 2.0
+  if x > 4.0 {
+    var fraction = 0.0
+    for n in reverse 1..100 {
+      fraction = F64(n) * (1.5 - F64(n)) / (x + 2.0 * F64(n) - 0.5 + fraction)
+    }
+
+    return x.pow(1.5) * (-x).exp() / (0.5 * pi.sqrt()) / (x - 0.5 + fraction)
+  }
+
   var term = x.pow(1.5) * (-x).exp() / (0.75 * pi.sqrt()), lower = 0.0
   for n in 0..200 {
     lower += term
@@ -84,9 +100,34 @@ fn Study.score(self, expert: Size) -> Score {
   }))
 }
 
+fn is_below(a: F64, b: F64) -> Bool { a < b and (b - a) / b > 1e-9 }
+
+fn Study.calibrations(self) -> List<F64> {
+  List.filled_by(@sheets.size, expert => @score(expert).calibration)
+}
+
+pub fn Study.is_cutoff_met(self) -> Bool {
+  @calibrations().any(calibration => not is_below(calibration, @method.cutoff))
+}
+
+pub fn Study.cutoff_used(self) -> F64 {
+  best_first = @calibrations().sorted_by(calibration => -calibration)
+  least: F64 = if @is_cutoff_met() { @method.cutoff } else { best_first[0] }
+  if not @method.optimise { return least }
+
+  tried = best_first.filter(calibration => not is_below(calibration, least))
+  merits = tried.map(cutoff => Study { ..self, method: Method { cutoff } }.pool_score().weight)
+  tried[
+    merits.find_where(merit => merits.all(other => not is_below(merit, other)))
+      else panic("one is greatest")
+  ]
+}
+
 pub fn Study.scores(self) -> List<Score> {
+  cutoff = @cutoff_used()
   var scores = List.filled_by(@sheets.size, expert => @score(expert))
   for edit score in scores {
+    if is_below(score.calibration, cutoff) { score.weight = 0.0 }
     if @has_equal_weights { score.weight = 1.0 }
   }
 
@@ -127,9 +168,16 @@ fn Study.rows(self, question: Size) -> List<[F64; 5]> {
   List.filled_by(@sheets.size, expert => @points(question, expert))
 }
 
-// The pooled low, middle and high.
+// An unknown's pooled low, middle and high. It's as if those who are cut had said nothing.
 pub fn Study.pooled(self, question: Size) -> List<F64> {
-  points = blend(@rows(question), @scores().map(score => score.weight))
+  var kept = Study { ..self, sheets: [] }, weights = List<F64>()
+  for expert, score in @scores() {
+    if score.weight == 0.0 { continue }
+    kept.sheets.push(@sheets[expert])
+    weights.push(score.weight)
+  }
+
+  points = blend(kept.rows(question), weights)
   points[1..4].map(point => if @quantities[question].scale == :log { point.exp() } else { point })
 }
 

@@ -1,5 +1,6 @@
 import tasks
 import server/scenarios { Reply, TestClient, power_loss, start }
+import ./cutoffs { Method }
 import ./distributions { Scale }
 import ./plain
 import ./ranges { Range }
@@ -275,6 +276,7 @@ test "only the coordinator sees the shifts, and only after closing" with scenari
 type Step = Int where 1 <= it <= 9  // Small steps make values and answers tie.
 data Asked { scale: Scale, answer: Step?, steps: [(Step, Step, Step); 4] }  // steps by expert
 type Silent = Int where 0 <= it <= 4  // who gives no ranges, or 4 if everyone does
+type Percent = Int where 0 <= it <= 100
 type MoreAsked = List<Asked> where it.size <= 5
 
 // On a linear scale it can be negative, which a question on a log scale would refuse.
@@ -310,19 +312,29 @@ fn ask_all(ann: TestClient, study: Str, asked: [Asked]) -> List<Text> {
   })
 }
 
-fn plain_study(asked: [Asked], experts: [Int]) -> plain.Study {
+fn plain_study(asked: [Asked], experts: [Int], method: Method) -> plain.Study {
   sheets = experts.map(expert => asked.map(question => question.range(expert)))
-  plain.Study { quantities: asked.map(question => question.quantity()), sheets }
+  plain.Study { quantities: asked.map(question => question.quantity()), sheets, method }
 }
 
 // `at` is the path of the scores and estimates in the reply. `experts` are those who are counted.
-fn expect_report(reply: Reply, at: Str, asked: [Asked], ids: [Text], experts: [Int]) {
-  expected = plain_study(asked, experts)
+fn expect_report(
+  reply: Reply,
+  at: Str,
+  asked: [Asked],
+  ids: [Text],
+  experts: [Int],
+  method: Method,
+) {
+  expected = plain_study(asked, experts, method)
+  expect is_near(reply, "{at}cutoff_used", expected.cutoff_used())
+  expect reply.json_at("{at}cutoff_met") == "{expected.is_cutoff_met()}"
   expect reply.int_at("{at}scores.size") == experts.size
   for i, score in expected.scores() {
     path = "{at}scores.{i}"
     expect reply.text_at("{path}.expert.name") == "expert{experts[i]}"
     expect is_near(reply, "{path}.weight", score.weight)
+    expect (reply.json_at("{path}.weight") == "0") == (score.weight == 0.0)
     expect_score(reply, path, score)
   }
 
@@ -355,11 +367,12 @@ fn has_values(reply: Reply, path: Str, values: [F64]) -> Bool {
 }
 
 // Four experts are invited, in another order than they joined or submit in.
-fn check_study(asked: [Asked], silent: Silent) {
+fn check_study(asked: [Asked], silent: Silent, method: Method) {
   // Another study's rows are in the same tables, and Ann coordinates both.
   ann = closed_study().ann
   clients = List.filled_by(4, expert => sign_up("expert{expert}"))
   study = create_study(ann)
+  expect ann.put("{study}/method", json.encode(method)).status() == 200
   ids = ask_all(ann, study, asked)
   invited = [2, 0, 3, 1]
   expert_ids = Map.of(invited, expert => (expert, invite(ann, study, clients[expert])))
@@ -375,8 +388,8 @@ fn check_study(asked: [Asked], silent: Silent) {
   expect ann.post("{study}/close", "").status() == 200
   counted = invited.filter(expert => expert != silent)
   (results, shifts) = (ann.get("{study}/results"), ann.get("{study}/shifts"))
-  expect_report(results, "", asked, ids, counted)
-  equal = plain.Study { ..plain_study(asked, counted), has_equal_weights: true }
+  expect_report(results, "", asked, ids, counted, method)
+  equal = plain.Study { ..plain_study(asked, counted, Method {}), has_equal_weights: true }
   expect_pool(results, "equal_weights.", asked, ids, equal)
   for i, question in unknowns_in(asked) {
     for at in ["", "equal_weights."] {
@@ -392,10 +405,10 @@ fn check_study(asked: [Asked], silent: Silent) {
 
     others = counted.filter(other => other != expert)
     expect shifts.text_at("shifts.{at}.without.id") == expert_ids[expert]
-    expect_report(shifts, "shifts.{at}.", asked, ids, others)
+    expect_report(shifts, "shifts.{at}.", asked, ids, others, method)
     for i, question in unknowns_in(asked) {
-      from = plain_study(asked, counted).pooled(question)
-      to = plain_study(asked, others).pooled(question)
+      from = plain_study(asked, counted, method).pooled(question)
+      to = plain_study(asked, others, method).pooled(question)
       moved = List.filled_by(3, k => to[k] - from[k])
       expect has_values(shifts, "shifts.{at}.estimates.{i}.shift", moved)
     }
@@ -413,7 +426,8 @@ test "tests and unknowns that alternate each keep their own figures" with scenar
   ]
 
   silent = each(0..=4)
-  with_server(() => check_study(asked, silent))
+  method = Method { cutoff: each(0.0, 0.1, 1.0), optimise: each(false, true) }
+  with_server(() => check_study(asked, silent, method))
 }
 
 test "any small study's results and shifts match the plain version" (
@@ -422,8 +436,11 @@ test "any small study's results and shifts match the plain version" (
   other: Asked,
   answer: Step,
   silent: Silent,
+  percent: Percent?,
+  optimise: Bool,
 ) with scenarios {
   // It ends with an unknown and a test, in either order, so that it can open.
   last = Asked { ..other, answer: if one.answer is none { answer } else { none } }
-  with_server(() => check_study(before + [one, last], silent))
+  method = Method { cutoff: F64(percent else 0) / 100.0, optimise }
+  with_server(() => check_study(before + [one, last], silent, method))
 }
