@@ -1,6 +1,6 @@
 // Decides which experts are too poorly calibrated to have any weight.
 import json { Json }
-import ./scoring { PoolScore, Score, Test, reaches, score_pool, weigh }
+import ./scoring { PoolScore, Score, Test, reaches, score_pools, weigh }
 
 pub type Cutoff = F64 where 0.0 <= it <= 1.0, "must be from 0 to 1"
 
@@ -25,9 +25,10 @@ pub fn Method.choose(self, tests: [Test], scores: [Score]) -> Choice {
     [least]
   }
 
-  best_choice(cutoffs.map(cutoff_used => {
-    pool_score = score_pool(tests, weigh(scores, cutoff_used).map(score => score.weight))
-    Choice { cutoff_used, cutoff_met, pool_score }
+  pools =
+    score_pools(tests, cutoffs.map(cutoff => weigh(scores, cutoff).map(score => score.weight)))
+  best_choice(List.filled_by(cutoffs.size, at => {
+    Choice { cutoff_used: cutoffs[at], cutoff_met, pool_score: pools[at] }
   }))
 }
 

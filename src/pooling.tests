@@ -89,6 +89,21 @@ test "the blend has 5%, 50% and 95% below the pooled values" (
   }
 }
 
+test "a blend that has been pooled by other weights gives the same as a new one" (
+  scale: Scale,
+  first: Opinion,
+  others: List<Opinion>,
+) {
+  opinions = [first] + others
+  ranges = opinions.map(opinion => opinion.range())
+  var blend = Blend(scale, ranges, none)
+  for least in 1..=first.say {
+    says = opinions.map(opinion => if opinion.say < least { 0.0 } else { F64(opinion.say) })
+    weights = says.map(say => say / says.sum())
+    expect blend.pooled(weights).values() == pool(scale, ranges, weights).values()
+  }
+}
+
 // ## An exact version
 // Along a very long tail, a probability can be right to 16 digits when its value is far out. So
 // this checks the values themselves, in whole numbers of any size. It's for a linear scale, since a

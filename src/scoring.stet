@@ -3,7 +3,7 @@
 import json { Json }
 import math { pi }
 import ./distributions { Ends, Scale, distributions }
-import ./pooling { Pooled, pool }
+import ./pooling { Blend, Pooled }
 import ./ranges { Attempt, Interval, Range, Tally, Value, falls_in, interval_among, tally }
 
 // A test question, with each expert's range for it.
@@ -65,19 +65,29 @@ pub fn weigh(scores: [Score], cutoff: F64) -> List<Score> {
 
 pub data PoolScore is Json { intervals: Tally, calibration: F64, information: F64 }
 
-// Pools each test by `weights`, and scores the pooled ranges as if an expert had given them.
-pub fn score_pool(tests: [Test], weights: [F64]) -> PoolScore {
+pub fn score_pool(tests: [Test], weights: [F64]) -> PoolScore { score_pools(tests, [weights])[0] }
+
+// For each list of weights, pools the tests by it, and scores the pooled ranges as if an expert had
+// given them.
+pub fn score_pools(tests: [Test], weightings: [List<F64>]) -> List<PoolScore> {
   require not tests.is_empty()
 
-  var intervals = Tally {}, information = 0.0
+  var tallies = List.filled(weightings.size, Tally {}), totals = List.filled(weightings.size, 0.0)
   for test in tests {
-    Pooled { low, middle, high } = pool(test.scale, test.ranges, weights, test.answer)
-    intervals.add(interval_among(low, middle, high, test.answer))
-    information += Ends(test.scale, test.ranges, test.answer).information(low, middle, high)
+    ends = Ends(test.scale, test.ranges, test.answer)
+    var blend = Blend(test.scale, test.ranges, test.answer)
+    for at, weights in weightings {
+      Pooled { low, middle, high } = blend.pooled(weights)
+      tallies[at].add(interval_among(low, middle, high, test.answer))
+      totals[at] += ends.information(low, middle, high)
+    }
   }
 
-  calibration = calibration_of(intervals)
-  PoolScore { intervals, calibration, information: information / F64(tests.size) }
+  List.filled_by(weightings.size, at => PoolScore {
+    intervals: tallies[at],
+    calibration: calibration_of(tallies[at]),
+    information: totals[at] / F64(tests.size),
+  })
 }
 
 // The chance that a perfectly calibrated expert's tally would be at least this far from 5%, 45%,

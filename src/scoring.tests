@@ -100,7 +100,8 @@ test "the pool of the narrowest ranges has a finite score" {
 
 test "a pooled value can be nearer to 0 than an expert's may be" {
   ranges = [around(-1e-100, 3e-100), around(2e-100, 4e-100)]
-  expect 0.0 < pool(:linear, ranges, [0.5, 0.5], 0.0).middle < 1e-100
+  var blend = Blend(:linear, ranges, 0.0)
+  expect 0.0 < blend.pooled([0.5, 0.5]).middle < 1e-100
   score = score_pool([Test { scale: :linear, answer: 0.0, ranges }], [0.5, 0.5])
   expect score.intervals == Tally { low_to_middle: 1 } and 0.018 < score.information < 1.0
 }

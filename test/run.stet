@@ -1,4 +1,4 @@
-// Runs the largest study that the limits allow through the built server, with real sockets and
+// Runs the largest studies that the limits allow through the built server, with real sockets and
 // files, and kills the server along the way.
 import exec
 import json { Json }
@@ -7,7 +7,6 @@ import web
 
 const expert_count = 50
 const question_count = 200
-const test_count = 10
 
 data Login is Json { name: Text, password: Text }
 data Joined is Json { token: Text }
@@ -15,7 +14,7 @@ data Saved is Json { id: Text }
 data NewQuestion is Json { text: Text, scale: Text, answer: F64? }
 data Range is Json { low: F64, middle: F64, high: F64 }
 data Estimates is Json { ranges: Map<Text, Range> }
-data Score is Json { weight: F64 }
+data Score is Json { calibration: F64, weight: F64 }
 data Estimate is Json { pooled: Range }
 data Results is Json { scores: List<Score>, estimates: List<Estimate> }
 data Shifts is Json { shifts: List<Results> }
@@ -45,23 +44,45 @@ fn range_for(expert: Int, question: Int) -> Range {
   Range { low: middle / reach, middle, high: middle * reach }
 }
 
-fn check_results(results: Results, experts: Int) {
+// A test's answer is 100. No two experts have it in each interval as often, and they're all well
+// enough calibrated to move the pool, so optimising has the most to do.
+fn range_for_optimising(expert: Int, question: Int) -> Range {
+  turn = (37 * question + 11 * expert) % (question_count - 1)
+  interval = [4 + expert % 10, 100, 185 - expert / 10].count(start => start <= turn)
+  reach = 1.1 + F64(expert * 13 % 50) / 7.0
+  jitter = 0.4 * F64(7 * expert + 3 * question).sin()
+  middle = 100.0 * reach.pow(1.5 - F64(interval) + jitter)
+  Range { low: middle / reach, middle, high: middle * reach }
+}
+
+fn check_results(results: Results, experts: Int, unknowns: Int) {
   if results.scores.size != experts { panic("an expert is missing") }
   if not results.scores.sum(score => score.weight).is_near(1.0, 1e-12) {
     panic("the weights don't add up")
   }
 
-  if results.estimates.size != question_count - test_count { panic("a question is missing") }
+  if results.estimates.size != unknowns { panic("a question is missing") }
   for estimate in results.estimates {
     Range { low, middle, high } = estimate.pooled
     if not (0.0 < low < middle < high) { panic("a pooled range is out of order") }
   }
 }
 
-fn main() {
-  var server = start()
-  ann = sign_up("ann")
+fn put_json(client: web.Client, study_id: Str, part: Str, body: Str) {
+  request = web.Request { method: "PUT", body: :bytes("application/json", body.bytes) }
+  _ = client.request("/studies/{study_id}/{part}", request)
+}
+
+// Returns the study's id.
+fn close_study(
+  ann: web.Client,
+  experts: [web.Client],
+  method: Str,
+  test_count: Int,
+  range_of: fn(Int, Int) -> Range,
+) -> Text {
   id = ann.post_json<Saved>("/studies", `{"title":"Jakarta"}`).id
+  put_json(ann, id, "method", method)
 
   question_ids = List.filled_by(question_count, at => {
     answer: F64? = if at < test_count { 100.0 } else { none }
@@ -70,33 +91,58 @@ fn main() {
   })
 
   _ = ann.post_json<Saved>("/studies/{id}/open", `{}`)
-  for number in 0..expert_count {
-    expert = sign_up("expert{number}")
+  for number, expert in experts {
     _ = ann.post_json<Saved>(
       "/studies/{id}/experts",
       json.object().put("name", "expert{number}").finish(),
     )
 
     var ranges = Map<Text, Range>()
-    for at, question_id in question_ids { ranges[question_id] = range_for(number, at) }
-    body = json.encode(Estimates { ranges })
-    request = web.Request { method: "PUT", body: :bytes("application/json", body.into_bytes()) }
-    _ = expert.request("/studies/{id}/estimates", request)
+    for at, question_id in question_ids { ranges[question_id] = range_of(number, at) }
+    put_json(expert, id, "estimates", json.encode(Estimates { ranges }))
   }
 
   _ = ann.post_json<Saved>("/studies/{id}/close", `{}`)
+  id
+}
+
+fn check_shifts(ann: web.Client, id: Str, unknowns: Int) {
+  began = Clock.monotonic()
+  shifts = ann.get_json<Shifts>("/studies/{id}/shifts").shifts
+  took = Clock.monotonic() - began
+  Log.line("the shifts took {took}")
+  if took > 10s { panic("the shifts took over ten seconds") }
+  if shifts.size != expert_count { panic("a shift is missing") }
+  for shift in shifts { check_results(shift, expert_count - 1, unknowns) }
+}
+
+fn main() {
+  var server = start()
+  ann = sign_up("ann")
+  experts = List.filled_by(expert_count, number => sign_up("expert{number}"))
+
+  id = close_study(ann, experts, `{}`, 10, range_for)
   results = ann.get_json<Results>("/studies/{id}/results")
-  check_results(results, expert_count)
+  check_results(results, expert_count, question_count - 10)
+
+  optimised_id =
+    close_study(ann, experts, `{"optimise":true}`, question_count - 1, range_for_optimising)
+  optimised = ann.get_json<Results>("/studies/{optimised_id}/results")
+  check_results(optimised, expert_count, 1)
+  calibrations = optimised.scores.map(score => score.calibration).sorted_by(each => each)
+  for at in 1..expert_count {
+    if calibrations[at] / calibrations[at - 1] < 1.000001 { panic("two calibrations are alike") }
+  }
 
   _ = exec.stop(server, :kill, 0s)
   server = start()
   if ann.get_json<Results>("/studies/{id}/results") != results { panic("the results changed") }
+  if ann.get_json<Results>("/studies/{optimised_id}/results") != optimised {
+    panic("the optimised results changed")
+  }
 
-  began = Clock.monotonic()
-  shifts = ann.get_json<Shifts>("/studies/{id}/shifts").shifts
-  Log.line("the shifts took {Clock.monotonic() - began}")
-  if shifts.size != expert_count { panic("a shift is missing") }
-  for shift in shifts { check_results(shift, expert_count - 1) }
+  check_shifts(ann, id, question_count - 10)
+  check_shifts(ann, optimised_id, 1)
 
   if exec.stop(server, :term, 10s) is not :exited(0) { panic("the server didn't stop cleanly") }
 }
