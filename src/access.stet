@@ -131,7 +131,7 @@ fn State.questions_of(self, study_id: Str) -> List<(Text, Question)> {
 }
 
 fn State.quantities_of(self, study_id: Str) -> List<Quantity> {
-  @questions.all().under(study_id).values().map(question => question.quantity)
+  @questions_of(study_id).map(entry => entry.1.quantity)
 }
 
 // ## Ranges

@@ -16,9 +16,22 @@ pub data Choice is Json { cutoff_used: F64, cutoff_met: Bool, pool_score: PoolSc
 pub fn Method.choose(self, tests: [Test], scores: [Score]) -> Choice {
   require not scores.is_empty()
 
-  best = greatest(scores.map(score => score.calibration))
-  cutoff_met = reaches(best, @cutoff)
-  least: F64 = if cutoff_met { @cutoff } else { best }
+  claim result.cutoff_met == scores.any(score => score.is_kept(@cutoff))
+  claim if not @optimise and result.cutoff_met { result.cutoff_used == @cutoff }
+  claim if not @optimise and not result.cutoff_met {
+    scores.any(score => score.calibration == result.cutoff_used)
+      and scores.all(score => score.calibration <= result.cutoff_used)
+  }
+
+  claim if @optimise and result.cutoff_met {
+    scores.any(score => score.calibration == result.cutoff_used and score.is_kept(@cutoff))
+  }
+
+  // No method cuts everyone.
+  claim scores.any(score => score.is_kept(result.cutoff_used))
+
+  cutoff_met = scores.any(score => score.is_kept(@cutoff))
+  least: F64 = if cutoff_met { @cutoff } else { greatest(scores.map(score => score.calibration)) }
   cutoffs: List<F64> = if @optimise {
     scores.filter(score => score.is_kept(least)).map(score => score.calibration)
   } else {
@@ -38,13 +51,17 @@ fn Choice.merit(self) -> F64 { @pool_score.calibration * @pool_score.information
 fn best_choice(choices: [Choice]) -> Choice {
   require not choices.is_empty()
 
+  claim choices.any(choice => identical(choice, result))
+
   most = greatest(choices.map(choice => choice.merit()))
   tied = choices.filter(choice => reaches(choice.merit(), most))
   tied.max_by(choice => choice.cutoff_used) else panic("the greatest merit reaches itself")
 }
 
 fn greatest(figures: [F64]) -> F64 {
-  require not figures.is_empty()
+  require not figures.is_empty() and figures.all(figure => not figure.is_nan())
+
+  claim figures.any(figure => figure == result) and figures.all(figure => figure <= result)
 
   var most = figures[0]
   for figure in figures { most = max(most, figure) }

@@ -23,7 +23,7 @@ pub fn Scale.distance(self, from: F64, to: F64) -> F64 {
   }
 }
 
-type Number = F64 where not it.is_nan()
+pub type Number = F64 where not it.is_nan()
 
 // The value that's `distance` above `from`.
 pub fn Scale.advance(self, from: F64, distance: F64) -> Number {

@@ -46,6 +46,17 @@ pub fn combine(quantities: [Quantity], sheets: [Sheet], method: Method) -> Outco
     }
   }
 
+  // Someone is always kept, and nobody else has any weight.
+  claim result.scores.any(score => score.is_kept(result.choice.cutoff_used))
+  claim every score in result.scores {
+    score.is_kept(result.choice.cutoff_used) or score.weight == 0.0
+  }
+
+  // With no cutoff and no optimising, everyone is kept.
+  claim if method.cutoff == 0.0 and not method.optimise {
+    result.scores.all(score => score.is_kept(result.choice.cutoff_used))
+  }
+
   // Each expert's counts are of their own ranges, against the answers to the same questions.
   claim result.scores.size == sheets.size
   claim every expert, sheet in sheets {
@@ -74,6 +85,11 @@ pub fn combine(quantities: [Quantity], sheets: [Sheet], method: Method) -> Outco
 }
 
 fn kept_experts(scores: [Score], cutoff: F64) -> List<Int> {
+  claim every expert in result { 0 <= expert < scores.size and scores[expert].is_kept(cutoff) }
+  claim every expert, score in scores {
+    if score.is_kept(cutoff) { result.has(expert) }
+  }
+
   List.filled_by(scores.size, expert => expert).filter(expert => scores[expert].is_kept(cutoff))
 }
 
@@ -84,6 +100,13 @@ pub fn average(quantities: [Quantity], sheets: [Sheet]) -> Average {
   require not sheets.is_empty() and sheets.all(sheet => sheet.size == quantities.size)
   require quantities.any(quantity => quantity.answer is not none)
 
+  // It's the same pooling and scoring, with everyone's ranges and the same weight for each.
+  claim {
+    equal = List.filled(sheets.size, 1.0 / F64(sheets.size))
+    identical(result.pooled, pool_unknowns(quantities, sheets, equal))
+      and identical(result.pool_score, score_pool(tests_among(quantities, sheets), equal))
+  }
+
   weights = List.filled(sheets.size, 1.0 / F64(sheets.size))
   Average {
     pooled: pool_unknowns(quantities, sheets, weights),
@@ -92,6 +115,17 @@ pub fn average(quantities: [Quantity], sheets: [Sheet]) -> Average {
 }
 
 fn pool_unknowns(quantities: [Quantity], sheets: [Sheet], weights: [F64]) -> List<Pooled?> {
+  require not sheets.is_empty() and sheets.all(sheet => sheet.size == quantities.size)
+  require weights.size == sheets.size
+
+  claim result.size == quantities.size
+  claim every at, quantity in quantities { (result[at] is none) == (quantity.answer is not none) }
+  claim every at, quantity in quantities {
+    if result[at] is some(found) {
+      identical(found, pool(quantity.scale, ranges_for(at, sheets), weights))
+    }
+  }
+
   var pooled = List<Pooled?>()
   for at, quantity in quantities {
     is_test = quantity.answer is not none
@@ -165,6 +199,33 @@ pub proof fn only_tests_are_scored(quantities: [Quantity], method: Method, a: [S
   claim if combine(quantities, a, method) returns one
       and combine(quantities, b, method) returns other {
     identical(one.scores, other.scores) and identical(one.choice, other.choice)
+  }
+
+  same_tests(quantities.size, quantities, a, b)
+}
+
+// Whatever those who are cut say about the unknowns, the whole outcome is the same.
+pub proof fn cut_experts_have_no_say(
+  quantities: [Quantity],
+  method: Method,
+  a: [Sheet],
+  b: [Sheet],
+) {
+  require not a.is_empty() and a.size == b.size
+  require a.all(sheet => sheet.size == quantities.size)
+  require b.all(sheet => sheet.size == quantities.size)
+  require quantities.any(quantity => quantity.answer is not none)
+  require every at, quantity in quantities {
+    if quantity.answer is not none { identical(ranges_for(at, a), ranges_for(at, b)) }
+  }
+
+  claim if combine(quantities, a, method) returns one
+      and combine(quantities, b, method) returns other {
+    are_kept_alike = every expert, score in one.scores {
+      if score.is_kept(one.choice.cutoff_used) { identical(a[expert], b[expert]) }
+    }
+
+    if are_kept_alike { identical(one, other) }
   }
 
   same_tests(quantities.size, quantities, a, b)

@@ -2,7 +2,7 @@
 // their values, so experts who disagree give a wide range and not a narrow one between them.
 import json { Json }
 import math
-import ./distributions { Distribution, Probability, Scale, distributions }
+import ./distributions { Distribution, Number, Probability, Scale, distributions }
 import ./ranges { Range, Value }
 
 // The blend's 5th, 50th and 95th percentiles. Rounding could make two of them equal.
@@ -110,6 +110,11 @@ fn Blend.percentile(edit self, weights: [F64], level: Int, from: F64, to: F64) -
 
   claim from <= result <= to
 
+  // Rounding can carry the value a last digit past the end.
+  @search(weights, level, from, to).clamp(from, to)
+}
+
+fn Blend.search(edit self, weights: [F64], level: Int, from: F64, to: F64) -> Number {
   // Of the corners that are strictly between the two, find the first that isn't short of the level.
   first = @corners.partition_point(corner => corner <= from)
   end = max(first, @corners.partition_point(corner => corner < to))
@@ -137,15 +142,14 @@ fn Blend.percentile(edit self, weights: [F64], level: Int, from: F64, to: F64) -
   // The farther corner may be so large that starting from it would lose all of the value's digits.
   (nearer, gap) = if short <= over { (below, short) } else { (above, -over) }
   width = @scale.distance(below, above)
-  var found = @scale.advance(nearer, gap / (short + over) * width)
+  found = @scale.advance(nearer, gap / (short + over) * width)
 
   // If it should equal a test's answer, a last digit less would put that in the wrong interval.
   if @answer is some(answer) and @scale.distance(found, answer).abs() <= 1e-12 * width {
-    if is_balanced(@probabilities(answer), weights, level) { found = answer }
+    if is_balanced(@probabilities(answer), weights, level) { return answer }
   }
 
-  // Rounding can carry the value a last digit past the end.
-  found.clamp(from, to)
+  found
 }
 
 // How far the blend of these probabilities is over `level` percent. Each expert's is compared with

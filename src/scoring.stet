@@ -14,11 +14,14 @@ pub spec fn Test.falls_in(self, expert: Int, interval: Interval) -> Bool {
   @ranges.get(expert) is some(range) and falls_in(@answer, range, interval)
 }
 
+// It's never negative or NaN, so a cutoff of 0 keeps everyone.
+pub type Chance = F64 where it >= 0.0
+
 pub data Score is Json {
   intervals: Tally,
-  calibration: F64,  // from 0 to 1, for whether the answers fell where the expert said they would
-  information: F64,  // above 0, for how narrow the ranges were on average
-  weight: F64,       // calibration times information, as a share of the total of those who are kept
+  calibration: Chance,  // from 0 to 1, for whether the answers fell where the expert said
+  information: F64,     // above 0, for how narrow the ranges were on average
+  weight: F64,          // calibration times information, as a share of the kept experts' total
 }
 
 // Returns a score for each expert, in the order of the tests' ranges. Nobody is cut.
@@ -54,6 +57,12 @@ pub fn Score.is_kept(self, cutoff: F64) -> Bool { reaches(@calibration, cutoff) 
 
 // Shares all of the weight among the experts who are kept.
 pub fn weigh(scores: [Score], cutoff: F64) -> List<Score> {
+  claim result.size == scores.size
+  claim every expert, score in scores {
+    identical(result[expert], Score { ..score, weight: result[expert].weight })
+      and (score.is_kept(cutoff) or result[expert].weight == 0.0)
+  }
+
   total = scores
     .filter(score => score.is_kept(cutoff))
     .sum(score => score.calibration * score.information)
@@ -71,6 +80,10 @@ pub fn score_pool(tests: [Test], weights: [F64]) -> PoolScore { score_pools(test
 // given them.
 pub fn score_pools(tests: [Test], weightings: [List<F64>]) -> List<PoolScore> {
   require not tests.is_empty()
+
+  // Each answer is in exactly one of a pool's intervals too.
+  claim result.size == weightings.size
+  claim every score in result { score.intervals.total() == tests.size }
 
   var tallies = List.filled(weightings.size, Tally {}), totals = List.filled(weightings.size, 0.0)
   for test in tests {
