@@ -93,6 +93,22 @@ test "with no method set, the pool is as it was, and has a score" with scenarios
   })
 }
 
+// These are what the last release without cutoffs replied. Its studies are read with no method set.
+test "with no method set, the figures are the same as ever, to their last digit" with scenarios {
+  with_server(() => {
+    panel = sign_up_panel()
+    study = panel.close_ten_tests(none)
+    (results, shifts) = (panel.ann.get("{study}/results"), panel.ann.get("{study}/shifts"))
+    expect List.filled_by(4, expert => results.json_at("scores.{expert}.weight")) == [
+      "0.10667944368743053", "0.8737335097750469", "0.019587046530161734", "7.360746081080687e-12",
+    ]
+    expect results.json_at("estimates.0.pooled")
+      == `{"low":18.098306412592986,"middle":35.109195262784205,"high":63.53258130639148}`
+    expect shifts.json_at("shifts.1.estimates.0.pooled")
+      == `{"low":7.971164948966769,"middle":36.29555820604469,"high":69.69441695636156}`
+  })
+}
+
 test "an expert below the cutoff has no weight, and sets no ends for an unknown" with scenarios {
   with_server(() => {
     panel = sign_up_panel()

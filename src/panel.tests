@@ -1,5 +1,6 @@
 // The expected figures come from a separate version of the method, written in Python with 40
 // digits.
+import ./cutoffs { Cutoff }
 import ./plain
 
 const quantities: List<Quantity> = [
@@ -104,6 +105,34 @@ test "weights are above zero and add up to 1, and the pool's score is finite" (
   expect weights.all(weight => weight > 0.0) and weights.sum().is_near(1.0, 1e-12)
   expect 0.0 < outcome.choice.pool_score.calibration <= 1.0
     and 0.018 < outcome.choice.pool_score.information < 1e3
+}
+
+// Any values that a client may send. Each expert has a range for two tests and an unknown.
+test "any method gives finite figures, and optimising never worsens the pool's score" (
+  scale: Scale,
+  answers: [Value; 2],
+  first: [Range; 3],
+  others: List<[Range; 3]>,
+  cutoff: Cutoff,
+) {
+  all: List<Sheet> = ([first] + others).map(ranges => ranges.map(range => range))
+  is_allowed = answers.all(answer => scale.allows(answer))
+    and all.all(ranges => ranges.all(range => scale.allows(range.low)))
+  chosen = if is_allowed { scale } else { Scale.linear }
+  asked = answers.map(answer => Quantity { scale: chosen, answer })
+    + [Quantity { scale: chosen, answer: none }]
+
+  merits = [false, true].map(optimise => {
+    Outcome { scores, choice, .. } = combine(asked, all, Method { cutoff, optimise })
+    expect scores.sum(score => score.weight).is_near(1.0, 1e-12)
+    expect scores.all(score => (score.weight > 0.0) == score.is_kept(choice.cutoff_used))
+    PoolScore { calibration, information, .. } = choice.pool_score
+    expect 0.0 < calibration <= 1.0 and 0.018 < information < 1e3
+    calibration * information
+  })
+
+  expect merits[1] >= merits[0] * (1.0 - 1e-9)
+  expect 0.018 < average(asked, all).pool_score.information < 1e3
 }
 
 test "a cutoff within one part in a billion of a calibration is reached" {
