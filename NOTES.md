@@ -33,6 +33,8 @@ None.
 - An answer that equals one of an expert's values is in the interval below it. So one equal to `low` is a miss, and one equal to `high` isn't. The same goes for the pool's.
 - A wrong test answer can't be mended once the round has opened. Delete the study and start again.
 - Rounding can make two pooled values equal, though an expert's never are. For the pool's information, they count as a last digit apart.
+- When optimising, a tie is measured against the greatest calibration times information, and not from one cutoff to the next.
+- A method's `cutoff` or `optimise` can be left out, but null gets 400.
 - An invited expert who gave no ranges is left out of the scores and shifts.
 - To anyone who isn't part of a study, it gets 404, as if it didn't exist.
 - An invitation needs no acceptance, and an expert isn't told who the others are.

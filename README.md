@@ -2,7 +2,7 @@
 
 An HTTP service that pools experts' sealed ranges for unknown quantities, weighting each expert by how well their ranges captured answers that the study already knew.
 
-A coordinator writes the questions, some of them tests with known answers, and invites experts. Once the round opens, each expert privately gives a low, a middle and a high value for every question: their 5th, 50th and 95th percentiles. Closing the round gives the coordinator the scores, the pooled ranges, and how those shift when any one expert is removed. The coordinator chooses what to pass on, since exact figures can give away a test answer or an expert's ranges.
+A coordinator writes the questions, some of them tests with known answers, and invites experts. Once the round opens, each expert privately gives a low, a middle and a high value for every question: their 5th, 50th and 95th percentiles. Closing the round gives the coordinator the scores, the pooled ranges, the pool's own score, and how those shift when any one expert is removed. The coordinator chooses what to pass on, since exact figures can give away a test answer or an expert's ranges.
 
 ## Run it
 
@@ -61,8 +61,8 @@ A study goes from `draft` to `open` to `closed`. Below, S stands for `/studies/:
 | `PUT S/estimates` | expert | open | `{ranges: {QUESTION_ID: {low, middle, high}}}`, for every question. It replaces the last |
 | `GET S/estimates` | expert | | Their own ranges |
 | `POST S/close` | coordinator | open | Needs two submissions, and is final |
-| `GET S/results` | coordinator | closed | `scores`, and `estimates` for the unknowns |
-| `GET S/shifts` | coordinator | closed | For each expert, the scores and estimates without them. A `shift` is the new value minus the old |
+| `GET S/results` | coordinator | closed | `scores`, `estimates` for the unknowns, `cutoff_used`, `cutoff_met`, `pool_score`, and `equal_weights` with its own `pool_score` and `estimates` |
+| `GET S/shifts` | coordinator | closed | For each expert, all of that without them, except `equal_weights`. A `shift` is the new value minus the old |
 | `GET S/experts/:id/estimates` | coordinator | closed | That expert's ranges |
 | `GET /healthz` | anyone | | |
 
@@ -70,45 +70,68 @@ A refusal is `{error, message}`, with a `field` if one is at fault. A write that
 
 ## The method
 
-It's Cooke's classical model, with global weights and no cutoff.
+It's Cooke's classical model, with global weights.
 
-- **Distribution.** A range has four intervals, which hold 5%, 45%, 45% and 5%, spread evenly on the question's scale. The outer two end 10% beyond the span of all the experts' values and any answer.
+- **Distribution.** A range has four intervals, which hold 5%, 45%, 45% and 5%, spread evenly on the question's scale. The outer two end 10% beyond the span of the experts' values and any answer. For an unknown, that leaves out the experts who are cut. For a test, it has everyone.
 - **Calibration** is the p-value of how many test answers fell in each interval, by the likelihood ratio test with three degrees of freedom.
 - **Information** is the distribution's relative entropy against an even spread between those ends, averaged over the tests. Narrower ranges score higher.
-- **Weight** is calibration times information, as a share of the panel's total.
+- **Weight** is calibration times information, as a share of the total of those who are kept. An expert who is cut keeps their other scores, but their weight is exactly 0.
 - **The pooled range** is the 5th, 50th and 95th percentiles of the weighted average of the distributions.
+- **The pool's score** comes from pooling each test, with the same ends as the experts had for it, and scoring those ranges as if an expert had given them.
+- **Equal weights** is a pool that weighs everyone who submitted equally, and cuts nobody. Compare the two scores to see whether weighting beat a plain average.
+
+### Choosing a cutoff
+
+The coordinator chooses in the draft, and the choice is locked when the round opens, before anyone can know whom it favours.
+
+| Method | What it does |
+|-|-|
+| `{}` | Cuts nobody. An expert who missed every test keeps a tiny weight, and can still move a pooled value with a vast range |
+| `{"cutoff":0.05}` | Cuts each expert whose calibration is below 0.05. What they said about the unknowns then counts only in `equal_weights`, and in a shift that brings them back |
+| `{"cutoff":0.05,"optimise":true}` | Tries as the cutoff each calibration that reaches 0.05, and uses the one whose pool has the greatest calibration times information. A tie goes to the higher cutoff |
+
+If nobody reaches the cutoff, it's lowered to the panel's best calibration, and `cutoff_met` is false. `cutoff_used` is the study's cutoff, or the lowered or optimised one. In these comparisons, figures within one part in a billion of each other are equal. Each shift starts again without its expert, so someone who was cut may come back.
+
+**The pool's score flatters it,** because the pool is scored on the same tests that set its weights, and most of all when it's optimised. In 200 simulated panels, optimising narrowed the ranges, but they held 80% of the unknowns' true values, against 94% with no cutoff.
 
 ## Limits
 
 - **A range has no least width,** as in the classical model. One needle-thin range can win an expert nearly all of the weight, even if it misses.
-- **There's no cutoff yet.** An expert who missed every test keeps a tiny weight, and can still move a pooled value with a vast range. The shifts show it.
+- **An expert who is cut still sets the ends for the tests.** So a vast range on a test changes everyone's information, and with it the weights.
 - **Wrong join codes aren't limited.** A guesser can try thousands a second, so a random code is safe, but a phrase about the study may not be.
 - **Accounts can't be removed.** A stranger who joined before the code was set, or while it had leaked, keeps their account and their studies.
 - **Members are trusted not to fill the server.** Everything is in memory, and one member's quotas allow 1.6 GB of questions, which nobody else can delete. Once it's full, submissions get 507.
 - **A coordinator is trusted not to take part under a second account,** with which the answers would win them most of the weight. Nothing verifies a name, and one can look just like another.
 - **Deleting a study doesn't erase it at once.** Its rows go, but can stay in the data's files for a day. So can the kept replies to writes that had an `idempotency-key`, which give a caller back the question or ranges that they sent.
-- **Results are worked out on request, and aren't stored.** A release that mends wrong arithmetic changes closed studies' figures too. A change of method must never reach a study that has closed.
+- **Results are worked out on request, and aren't stored.** A release that mends wrong arithmetic changes closed studies' figures too. A new way of working them out must never reach a study whose round has opened.
 
 ## What's proved
 
 **The method**
 
-- Every pooled range has low ≤ middle ≤ high, and each of the three lies between the least and the greatest that the experts gave for it.
+- Every pooled range has low ≤ middle ≤ high, and for an unknown, each of the three lies between the least and the greatest that the experts in the pool gave for it.
 - A test answer falls in exactly one of an expert's four intervals. Their four counts are of their own ranges against those questions' answers, and add up to the number of tests.
-- What the experts say about the unknowns has no effect on any score or weight.
-- The pooling of each unknown is given the ranges for that question, and the weights that are reported.
+- What the experts say about the unknowns has no effect on any score or weight, on the cutoff that's used, or on the weighted pool's score.
+- The pooling of each unknown is given the kept experts' ranges for that question, and the weights that are reported. For `equal_weights`, it's given everyone's, and the same weight for each.
+
+**The cutoff**
+
+- An expert who is cut has a weight of exactly 0, and their other scores are as they'd be with no cutoff. What they said about the unknowns makes no difference to any figure in the results, outside `equal_weights`.
+- Someone is always kept. With no cutoff and no optimising, everyone is.
+- `cutoff_met` is true just when someone reaches the study's cutoff. Without optimising, that cutoff is then used, and otherwise the best calibration is. With optimising, a cutoff that's met gives way to an expert's calibration that reaches it. That it's the best of them is only tested, and so is the meaning of "reaches".
 
 **The reports**
 
-- The results are the method's figures for that study's stored questions, and for everyone on its panel who submitted. Each score is under its expert, and each unknown has its own pooled range.
-- The figures without an expert are those of the whole method on the other experts' ranges, and each shift is the new value minus the old.
+- The results are the figures for that study's stored method and questions, and for everyone on its panel who submitted. Each score is under its expert, and each unknown has its own pooled range.
+- The figures without an expert are those of the whole method on the other experts' ranges, with the cutoff chosen afresh, and each shift is the new value minus the old.
+- A method is saved as it was sent, just when a draft's coordinator sets it. Everyone in the study, and nobody else, can read it.
 - A submission is saved with each range under the question that it was sent for. Reading an expert's ranges gives that expert's, under the same questions.
 - An expert in an open round is refused only if their ranges don't fit the questions. A closed study's coordinator may read its results, its shifts and each expert's ranges.
 
 **Every route, including any that's added later.** Deleting a study that hasn't closed is the one way to remove what they protect, and it leaves no questions or ranges in the tables. Copies can stay in the data's files and in kept replies (see Limits).
 
 - Only its coordinator changes a study or its questions, and their account is never one of its experts. Nothing stops a person from having two accounts.
-- A round opens only with a test and an unknown, and its questions and answers never change after that.
+- A round opens only with a test and an unknown, and its questions, answers and method never change after that.
 - Ranges are written only by their expert, in an open round, with one for each question that its scale allows.
 - An expert who has submitted stays on the panel, and their ranges aren't removed.
 - A round closes only with two submissions or more, and a closed study is never changed or deleted.
@@ -128,7 +151,7 @@ It's Cooke's classical model, with global weights and no cutoff.
 **Where the proofs stop**
 
 - They cover calls that return, so they don't rule out a panic, and they say nothing of timing. They take the library's store and sign-in on trust.
-- They don't say how a calibration, an information score, a weight or a pooled value is worked out. Code that ignored the weights, or used another expert's information, would still pass them.
+- They don't say how a calibration, an information score, a kept expert's weight, a pooled value or the pool's score is worked out. Code that ignored the weights, or used another expert's information, would still pass them.
 - Those about reports and secrets are about the functions that the routes call, and not the handlers or the JSON. Those about secrets cover the reads that src/secrets.stet lists, of the study that has the secret.
 - Those about joining don't say that the server's code is the one in `JOIN_CODE`, or that it has one whenever that's set. They rely on package.stet's list of the library's other ways to make an account.
 - The rules on routes are about each change, and don't look at rows that an earlier release saved.
@@ -136,15 +159,17 @@ It's Cooke's classical model, with global weights and no cutoff.
 ## What's checked as it runs
 
 - The rules in `State.rules`, at each change, though they're proved too.
-- An expert's low < middle < high, whenever a range is read or made, and that an answer on a log scale is above 0.
+- An expert's low < middle < high, whenever a range is read or made, that an answer on a log scale is above 0, and that a cutoff is from 0 to 1.
+- That an expert's calibration is a number, and isn't negative.
 - That a study has a test, and sheets that fit its questions, whenever its figures are worked out. The rules above are meant to ensure that, but it isn't proved from them.
 
 ## What's only tested
 
-- The figures themselves. Scores and pooled values are compared with numbers from a separate 40-digit version of the method. Generated studies go through the routes, and their results and shifts are compared with the plain version in src/plain.tests. On a linear scale, pooled values are checked to 12 digits against exact arithmetic, for ranges and weights of any size. Nothing has been compared with published software.
+- The figures themselves. Experts' scores and pooled values are compared with numbers from a separate 40-digit version of the method, and cutoffs and the pool's score with the owner's worked studies. Generated studies go through the routes, with generated methods, and their results and shifts are compared with the plain version in src/plain.tests. On a linear scale, pooled values are checked to 12 digits against exact arithmetic, for ranges and weights of any size. Nothing has been compared with published software.
+- That the pool's score is finite, and that a study with no method set has the same figures as before there were cutoffs.
 - That the handlers pass on what they're sent, and reply with what they're given, and that the other valid requests are accepted.
 - That no write, and no read of another study, gives a secret away, and that no route mixes up two studies.
 - That an expert can't tell who else was invited.
 - That `JOIN_CODE` sets the code, that a short or empty one stops the server, and that the code reaches no reply, log or file.
 - Crashes, disk faults, and requests that race with opening, closing or removing an expert.
-- The largest study, of 50 experts and 200 questions. Its results take about 30 ms, and its shifts up to a second.
+- The largest study, of 50 experts and 200 questions. Its results take about 20 ms, and its shifts under a second. Optimised, with 199 tests, they take about 60 ms and 2 s.
