@@ -118,7 +118,7 @@ If nobody reaches the cutoff, it's lowered to the panel's best calibration, and 
 
 - An expert who is cut has a weight of exactly 0, and their other scores are as they'd be with no cutoff. What they said about the unknowns makes no difference to any figure in the results, outside `equal_weights`.
 - Someone is always kept. With no cutoff and no optimising, everyone is.
-- `cutoff_met` is true just when someone reaches the study's cutoff. Without optimising, that cutoff is then used, and otherwise the best calibration is. With optimising, a cutoff that's met gives way to an expert's calibration that reaches it. That it's the best of them is only tested, and so is the meaning of "reaches".
+- `cutoff_met` is true just when someone reaches the study's cutoff. Without optimising, the cutoff used is the study's if it's met, and the best calibration if it isn't. With optimising, if the study's is met, the one used is an expert's calibration that reaches it. That it gives the best pool is only tested, and so is the comparison that says whether a cutoff is reached.
 
 **The reports**
 
