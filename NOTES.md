@@ -2,7 +2,8 @@
 
 ## Open questions
 
-None.
+1. **Should an expert's copy have the test answers?** The ticket lets anyone in a study copy it, answers and all. But an expert could then read the answers in their copy, even while the round is open, against rules 5 and 12. So an expert's copy has every question as an unknown, and they enter their own answers before opening it. A coordinator's copy has the answers.
+2. **Should an expert be able to copy a draft?** The ticket says "in any phase", so they can. That shows them the draft's questions, without answers, though `GET S/questions` makes them wait until the round opens. A coordinator who minds can invite the panel after opening. The other choice is to refuse an expert's copy of a draft with 409 `not_open`.
 
 ## What must always hold
 
@@ -10,7 +11,7 @@ None.
 2. Weights come only from test questions whose answers were locked before the round opened.
 3. Every test answer falls into exactly one of an expert's four intervals.
 4. Nobody else sees an expert's ranges before the study closes, and nobody else can write them.
-5. Only the coordinator is shown the test answers, and their account is never one of the study's experts.
+5. Only the coordinator is shown the test answers, in the study or by copying it, and their account is never one of the study's experts.
 6. A closed study never changes.
 7. The figures without an expert are those that the study would have had if they'd never taken part. So the cutting, lowering and optimising start again.
 8. A stored sheet has one range for each of its study's questions, which that question's scale allows.
@@ -24,6 +25,8 @@ None.
 16. With no cutoff and no optimising, every figure stays as it was before there were cutoffs, in studies that had already closed too.
 17. An expert who is cut has a weight of exactly 0, and what they said about the unknowns makes no difference to any figure in the results, outside `equal_weights`.
 18. The pool's score is finite, even where rounding makes two pooled values equal.
+19. Copying changes nothing in the original, and a later change to either study, or its deletion, never reaches the other.
+20. A copy is made whole or not at all, even if the server crashes.
 
 ## Other rules
 
@@ -31,7 +34,8 @@ None.
 - A title can have 200 characters, a question 2,000 and a unit 50. A request's body can have 64 KiB.
 - A value is 0, or from 1e-100 to 1e100 in magnitude. On a log scale it has to be above 0.
 - An answer that equals one of an expert's values is in the interval below it. So one equal to `low` is a miss, and one equal to `high` isn't. The same goes for the pool's.
-- A wrong test answer can't be mended once the round has opened. Delete the study and start again.
+- A wrong test answer can't be mended once the round has opened. Copy the study, and mend it in the copy.
+- Someone who isn't part of a study gets 404 for copying it, even if they're at their limit of studies.
 - Rounding can make two pooled values equal, though an expert's never are. For the pool's information, they count as a last digit apart.
 - When optimising, a tie is measured against the greatest calibration times information, and not from one cutoff to the next.
 - A method's `cutoff` or `optimise` can be left out, but null gets 400.
