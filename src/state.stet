@@ -78,9 +78,9 @@ pub State is saved_state.Stored {
     kept_in_order = tx.keeps_rule("a study only moves forward, until it's closed", in_order)
     proved require kept_in_order
 
-    // A row may also go with its study, and the first two rules say when that may.
+    // A row may also come or go with its study, and the first two rules say when that may.
     are_locked = questions.all_changes(before.questions, ((study_id, _), _, question) => {
-      study = before.studies.get(study_id) else return false
+      study = before.studies.get(study_id) else return studies.has(study_id)
       if not studies.has(study_id) { return question is none }
       study.coordinator == tx.user_id
         and study.phase == :draft

@@ -93,6 +93,20 @@ test "only a draft's questions change, and only by its coordinator" {
   expect is_allowed(user_id, phase, state => state.questions.remove(("s", "q"))) == may
 }
 
+test "a new study can come with questions, if it's a draft of the caller's" {
+  (coordinator, phase) = (each("ann", "bo"), each(Phase.all))
+  expect is_allowed("bo", :open, state => {
+    state.studies.insert("s2", Study { title: "Semarang", coordinator, phase })
+    state.questions.insert(("s2", "q"), test_question(5.0))
+  }) == (coordinator == "bo" and phase == :draft)
+}
+
+test "a question can't be added without a study" {
+  expect not is_allowed("ann", :draft, state => {
+    state.questions.insert(("s2", "q"), test_question(5.0))
+  })
+}
+
 test "an answer can't change as the round opens" {
   expect not is_allowed("ann", :draft, state => {
     state.questions.put(("s", "q"), test_question(5.0))
