@@ -115,6 +115,19 @@ fn without_answers(questions: [(Text, Question)]) -> List<(Text, Question)> {
   })
 }
 
+// All that a copy takes from its original.
+data Template { method: Method, questions: List<(Text, Question)> }
+
+// Whoever makes a copy coordinates it, and is shown all of it. So an expert's has no answers.
+fn State.template(self, user_id: Str, study_id: Str) -> Template {
+  study = @study_for(user_id, study_id)
+  questions = @questions_of(study_id)
+  Template {
+    method: study.method,
+    questions: if study.coordinator == user_id { questions } else { without_answers(questions) },
+  }
+}
+
 fn State.questions_of(self, study_id: Str) -> List<(Text, Question)> {
   // It has all of this study's questions and no others, once each, in the order of their ids.
   claim every entry in result {

@@ -13,6 +13,15 @@ pub fn State.add_study(edit self, edit tx: Tx, title: Title) -> Summary {
   study.summary(id, tx.user_id)
 }
 
+// Each question keeps its id, and so its place in the order.
+pub fn State.copy_study(edit self, edit tx: Tx, original_id: Str, title: Title) -> Summary {
+  template = @template(tx.user_id, original_id)
+  created = @add_study(edit tx, title)
+  @set_method(tx, created.id, template.method)
+  for (id, question) in template.questions { @insert_question(created.id, id, question) }
+  created
+}
+
 // A closed study is a record that others rely on, so it stays.
 pub fn State.remove_study(edit self, tx: Tx, study_id: Str) {
   State { studies: _, questions: _, sheets: _ } = self  // A new table has to be listed here.
@@ -82,13 +91,17 @@ pub fn State.uninvite(edit self, tx: Tx, study_id: Str, expert_id: Str) {
 // Returns the question's id.
 pub fn State.add_question(edit self, edit tx: Tx, study_id: Str, take question: Question) -> Text {
   @coordinated_by(tx.user_id, study_id).check_is_draft()
+  id = tx.new_id()
+  @insert_question(study_id, id, question)
+  id
+}
+
+fn State.insert_question(edit self, study_id: Str, id: Str, take question: Question) {
   if @questions.count_under(study_id) >= max_questions {
     fail error.conflict("A study can have {max_questions} questions.", code: "too_many_questions")
   }
 
-  id = tx.new_id()
   @questions.insert((study_id, id), question)
-  id
 }
 
 pub fn State.replace_question(edit self, tx: Tx, study_id: Str, id: Str, take question: Question) {

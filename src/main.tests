@@ -47,9 +47,12 @@ fn set_up_customer(name: Str) -> Customer {
 test "each route keeps one study's people out of another's" with scenarios {
   set_time_limit(5m)
 
-  // A coordinator may invite anyone who has an account.
   access_test.run(with_server, set_up_customer, [
+    // A coordinator may invite anyone who has an account.
     :shared_input("POST /studies/:study_id/experts", "name"),
+
+    // An expert who is removed still lists their own copies. copies.tests checks that that's all.
+    :outlives_removal("GET /studies"),
   ])
 }
 

@@ -18,6 +18,11 @@ pub fn create_study(coordinator: TestClient, title: Str = "Jakarta") -> Text {
   "/studies/{created.text_at("id")}"
 }
 
+pub fn copy_study(member: TestClient, study: Str, title: Str = "Second try") -> Text {
+  created = member.post("{study}/copy", json.object().put("title", title).finish())
+  "/studies/{created.text_at("id")}"
+}
+
 // Returns the expert's id.
 pub fn invite(coordinator: TestClient, study: Str, expert: TestClient) -> Text {
   coordinator.post("{study}/experts", json.object().put("name", expert.name).finish()).text_at("id")

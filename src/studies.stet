@@ -11,6 +11,7 @@ pub fn add_routes(edit router: http.Router<Text>) {
   router.read("GET /studies", list)
   router.read("GET /studies/:study_id", show)
   router.write("DELETE /studies/:study_id", remove)
+  router.write("POST /studies/:study_id/copy", create_copy)
 
   // allow(mass-assignment): a Method has only what the coordinator chooses.
   router.write("PUT /studies/:study_id/method", set_method)
@@ -28,6 +29,14 @@ fn create(caller: SignedIn<Text>, request: Request, new: NewStudy) -> Response {
     request,
     caller,
     (state, tx) => Created(state.add_study(edit tx, new.title)).respond(),
+  )
+}
+
+fn create_copy(caller: SignedIn<Text>, request: Request, study_id: Str, new: NewStudy) -> Response {
+  database.write(
+    request,
+    caller,
+    (state, tx) => Created(state.copy_study(edit tx, study_id, new.title)).respond(),
   )
 }
 

@@ -1,0 +1,203 @@
+// Copying a study, through the routes. Figures are to six places.
+import json
+import server/scenarios { Reply, TestClient, anonymous, kill, start }
+import ./scenes {
+  Scene, ask, bo_ranges, copy_study, create_study, draft_study, estimate, estimates_body, invite,
+  refusal, sign_up, with_server,
+}
+
+const titled = `{"title":"Second try"}`
+const from_bo = [(9.0, 11.0, 14.0), (20.0, 40.0, 70.0)]
+const from_cy = [(1.0, 3.0, 9.0), (5.0, 15.0, 30.0)]
+
+// The round is open and both experts have submitted, but the test's answer should be 11.25.
+fn mistyped_study() -> Scene {
+  scene = draft_study()
+  Scene { ann, bo, cy, study, test_id, unknown_id, .. } = scene
+  for (part, body) in [
+    ("method", `{"cutoff":0.05}`),
+    ("questions/{test_id}", `{"text":"How far did it sink?","unit":"cm","answer":112.5}`),
+    ("questions/{unknown_id}", `{"text":"How far will it sink?","unit":"cm"}`),
+  ] {
+    expect ann.put("{study}/{part}", body).status() == 200
+  }
+
+  expect ann.post("{study}/open", "").status() == 200
+  expect estimate(bo, study, from_bo).status() == 200
+  expect estimate(cy, study, from_cy).status() == 200
+  scene
+}
+
+// The study's summary, and then each of these parts of it.
+fn read_parts(reader: TestClient, study: Str, parts: [Str]) -> List<Text> {
+  [reader.get(study).body] + parts.map(part => reader.get("{study}/{part}").body)
+}
+
+fn figures(reply: Reply, paths: [Str]) -> Text {
+  paths.map(path => json.decode<F64>(reply.json_at(path)).to_fixed(6)).join(", ")
+}
+
+test "a copy is a new draft with the same method and questions, and no panel" with scenarios {
+  with_server(() => {
+    Scene { ann, bo, study, .. } = mistyped_study()
+    created = ann.post("{study}/copy", titled)
+    id = created.text_at("id")
+    second = "/studies/{id}"
+    expect created.status() == 201 and second != study
+    expect created.body
+      == `{"id":"ID","title":"Second try","phase":"draft","role":"coordinator"}`.replace("ID", id)
+    expect ann.get("/studies").json_at("studies.0") == created.body
+
+    for part in ["questions", "method"] {
+      expect ann.get("{second}/{part}").body == ann.get("{study}/{part}").body
+    }
+
+    expect ann.get("{second}/experts").json_at("experts") == "[]" and bo.get(second).status() == 404
+    expect ann.get(study).text_at("phase") == "open"
+    for at in 0..2 {
+      expect ann.get("{study}/experts").json_at("experts.{at}.has_submitted") == "true"
+    }
+  })
+}
+
+test "a wrong answer is mended in a copy, and neither study reaches the other" with scenarios {
+  with_server(() => {
+    Scene { ann, bo, cy, study, test_id, unknown_id, .. } = mistyped_study()
+    second = copy_study(ann, study)
+    mended = `{"text":"How far did it sink?","unit":"cm","answer":11.25}`
+    expect ann.put("{second}/questions/{test_id}", mended).status() == 200
+    expect ann.get("{study}/questions").json_at("questions.0.answer") == "112.5"
+
+    for expert in [bo, cy] { _ = invite(ann, second, expert) }
+    expect ann.post("{second}/open", "").status() == 200
+    for at in 0..2 {
+      expect ann.get("{second}/experts").json_at("experts.{at}.has_submitted") == "false"
+    }
+
+    expect refusal(ann.post("{second}/close", "")) == "409 too_few_experts"
+    expect bo.put("{second}/estimates", estimates_body(bo, study, from_bo)).status() == 200
+    expect cy.put("{second}/estimates", estimates_body(cy, study, from_cy)).status() == 200
+
+    // The copy outlasts its original.
+    expect ann.delete(study).status() == 204 and ann.post("{second}/close", "").status() == 200
+    results = ann.get("{second}/results")
+    expect figures(results, ["scores.0.weight", "scores.1.weight"]) == "0.902908, 0.097092"
+    expect results.text_at("estimates.0.question") == unknown_id
+    expect figures(results, [
+      "estimates.0.pooled.low", "estimates.0.pooled.middle", "estimates.0.pooled.high",
+    ]) == "9.868936, 37.809217, 69.694021"
+
+    // A closed study can be copied, and stays as it was.
+    parts: [Str] = ["method", "questions", "results", "shifts"]
+    closed = read_parts(ann, second, parts)
+    third = copy_study(ann, second)
+    expect ann.get(third).text_at("phase") == "draft"
+    expect ann.get("{third}/questions").json_at("questions.0.answer") == "11.25"
+    expect refusal(ann.get("{third}/results")) == "409 sealed"
+    expect ann.put("{third}/method", `{"optimise":true}`).status() == 200
+    expect ann.delete("{third}/questions/{unknown_id}").status() == 204
+    expect read_parts(ann, second, parts) == closed
+    expect ann.delete(third).status() == 204 and read_parts(ann, second, parts) == closed
+  })
+}
+
+test "an expert's copy has every question as an unknown, in any phase" with scenarios {
+  with_server(() => {
+    Scene { ann, bo, cy, study, test_id, .. } = draft_study()
+    on_log_scale = `{"text":"How many wells?","unit":"wells","scale":"log","answer":4000}`
+    expect ann.put("{study}/questions/{test_id}", on_log_scale).status() == 200
+    method = ann.put("{study}/method", `{"cutoff":0.05,"optimise":true}`).body
+    asked = ann.get("{study}/questions").body
+
+    for phase in ["draft", "open", "closed"] {
+      if phase == "open" { _ = ann.post("{study}/open", "") }
+      if phase == "closed" {
+        for expert in [bo, cy] { _ = estimate(expert, study, bo_ranges) }
+        _ = ann.post("{study}/close", "")
+      }
+
+      own = copy_study(bo, study)
+      expect ann.get(study).text_at("phase") == phase and ann.get(own).status() == 404
+      expect bo.get(own).text_at("role") == "coordinator" and bo.get("{own}/method").body == method
+      expect bo.get("{own}/questions").body == asked.replace(`,"answer":4000`, "")
+      expect refusal(bo.post("{own}/open", "")) == "409 no_test_question"
+
+      expect bo.put("{own}/questions/{test_id}", `{"text":"How many?","answer":7}`).status() == 200
+      expect bo.post("{own}/open", "").status() == 200
+      expect ann.get("{study}/questions").body == asked
+    }
+  })
+}
+
+test "an expert who is removed keeps just their copy, and can't make another" with scenarios {
+  with_server(() => {
+    Scene { ann, bo, bo_id, study, .. } = draft_study()
+    own = copy_study(bo, study)
+    expect ann.delete("{study}/experts/{bo_id}").status() == 204
+    expect bo.post("{study}/copy", titled).status() == 404
+    expect bo.get("/studies").json_at("studies") == "[{bo.get(own).body}]"
+  })
+}
+
+test "a copy needs a part in the study and a title, or none is made" with scenarios {
+  with_server(() => {
+    Scene { ann, study, .. } = draft_study()
+    stranger = sign_up("di")
+    expect stranger.post("{study}/copy", titled).status() == 404
+    expect stranger.get("/studies").int_at("studies.size") == 0
+
+    expect anonymous().post("{study}/copy", titled).status() == 401
+    expect ann.post("/studies/missing/copy", titled).status() == 404
+    for body in [`{}`, `{"title":" "}`, titled.replace("Second try", "é".repeat(201))] {
+      refused = ann.post("{study}/copy", body)
+      expect refused.status() == 400 and refused.text_at("field") == "title"
+    }
+
+    expect ann.get("/studies").int_at("studies.size") == 1
+    expect ann.get(copy_study(ann, study, "é".repeat(200))).text_at("title") == "é".repeat(200)
+  })
+}
+
+test "a copy counts towards the caller's 1,000 studies" with scenarios {
+  with_server(() => {
+    (ann, bo) = (sign_up("ann"), sign_up("bo"))
+    (study, others) = (create_study(ann), create_study(bo))
+    for _ in 1..1_000 { _ = copy_study(ann, study) }
+
+    listed = ann.get("/studies").body
+    refused = ann.post("{study}/copy", titled)
+    expect refusal(refused) == "409 too_many_studies"
+    expect refused.body == ann.post("/studies", titled).body
+    expect ann.post("{others}/copy", titled).status() == 404 and ann.get("/studies").body == listed
+
+    _ = invite(ann, study, bo)
+    expect bo.post("{study}/copy", titled).status() == 201
+  })
+}
+
+test "a copy can have no questions or all 200, and one that's added comes last" with scenarios {
+  with_server(() => {
+    ann = sign_up("ann")
+    study = create_study(ann)
+    empty = copy_study(ann, study)
+    for number in 0..200 {
+      scale = if number % 2 == 0 { "linear" } else { "log" }
+      body = json.object().put("text", "Well {number}").put("scale", scale).finish()
+      expect ann.post("{study}/questions", body).status() == 201
+    }
+
+    expect ann.get(empty).text_at("phase") == "draft"
+    expect ann.get("{empty}/questions").json_at("questions") == "[]"
+
+    (full, asked) = (copy_study(ann, study), ann.get("{study}/questions"))
+    expect ann.get("{full}/questions").body == asked.body
+    kill()
+    start([])
+    expect ann.get("{full}/questions").body == asked.body
+
+    expect refusal(ann.post("{full}/questions", `{"text":"More?"}`)) == "409 too_many_questions"
+    expect ann.delete("{full}/questions/{asked.text_at("questions.0.id")}").status() == 204
+    added = ask(ann, full, "More?")
+    expect ann.get("{full}/questions").text_at("questions.199.id") == added
+  })
+}
