@@ -1,6 +1,7 @@
 // Copying a study, through the routes. Figures are to six places.
 import json
-import server/scenarios { Reply, TestClient, anonymous, kill, start }
+import tasks
+import server/scenarios { Reply, TestClient, anonymous, kill, move_clock, start, stored_rows }
 import ./scenes {
   Scene, ask, bo_ranges, copy_study, create_study, draft_study, estimate, estimates_body, invite,
   refusal, sign_up, with_server,
@@ -199,5 +200,59 @@ test "a copy can have no questions or all 200, and one that's added comes last" 
     expect ann.delete("{full}/questions/{asked.text_at("questions.0.id")}").status() == 204
     added = ask(ann, full, "More?")
     expect ann.get("{full}/questions").text_at("questions.199.id") == added
+  })
+}
+
+test "a question that's added to a copy comes last, even if the clock went back" with scenarios {
+  with_server(() => {
+    Scene { ann, study, .. } = draft_study()
+    second = copy_study(ann, study)
+    kill()
+    move_clock(-24h)
+    start([])
+    added = ask(ann, second, "And by 2100?")
+    expect ann.get("{second}/questions").text_at("questions.2.id") == added
+  })
+}
+
+// This runs many times, each with a different crash, power loss or disk fault.
+test "whatever fails, a copy is made whole or not at all, and once for each key" with scenarios {
+  with_server(() => {
+    Scene { ann, study, .. } = mistyped_study()
+    parts: [Str] = ["method", "questions"]
+    original = read_parts(ann, study, parts)
+    keyed = ann.with_header("idempotency-key", "k")
+    reply = simulate(() => keyed.post("{study}/copy", titled))
+
+    listed = ann.get("/studies")
+    count = listed.int_at("studies.size")
+    expect count == 2 or (count == 1 and reply.end is not :status(201))
+    expect stored_rows("questions").size == 2 * count and stored_rows("sheets").size == 2
+    expect read_parts(ann, "/studies/{listed.text_at("studies.0.id")}", parts)[1..] == original[1..]
+    expect read_parts(ann, study, parts) == original
+
+    expect keyed.post("{study}/copy", titled).status() == 201
+    expect ann.get("/studies").int_at("studies.size") == 2
+  })
+}
+
+test "a copy that's made as its original changes is from before or after" with scenarios {
+  with_server(() => {
+    Scene { ann, study, test_id, .. } = draft_study()
+    (asked, removed) = (ann.get("{study}/questions"), each(study, "{study}/questions/{test_id}"))
+    calls = [("POST", "{study}/copy", titled), ("DELETE", removed, "")]
+    replies = simulate(only: [], () => {
+      tasks.map(calls, ((method, path, body)) => ann.call(method, path, body))
+    })
+
+    expect replies[1].status() == 204
+    if removed == study and replies[0].status() == 404 {
+      expect stored_rows("studies").is_empty() and stored_rows("questions").is_empty()
+      return
+    }
+
+    copied = ann.get("/studies/{replies[0].text_at("id")}/questions").body
+    expect copied == asked.body
+      or (removed != study and copied == ann.get("{study}/questions").body)
   })
 }

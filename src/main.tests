@@ -4,8 +4,8 @@ import server/request_search
 import server/scenarios { TestClient }
 import server/two_worlds
 import ./scenes {
-  Scene, ask, bo_ranges, create_study, cy_ranges, draft_study, estimate, invite, open_study,
-  refusal, sign_up, with_server,
+  Scene, ask, bo_ranges, copy_study, create_study, cy_ranges, draft_study, estimate, invite,
+  open_study, refusal, sign_up, with_server,
 }
 
 fn add_questions(coordinator: TestClient, study: Str) {
@@ -73,7 +73,10 @@ test "nobody can tell what an expert said while the round is open" with scenario
       () => estimate(bo, study, cy_ranges),
     )
 
-    for outsider in [ann, cy] { try_refused_writes(outsider, study, test_id) }
+    for outsider in [ann, cy] {
+      try_refused_writes(outsider, study, test_id)
+      try_own_copy(outsider, study)
+    }
   })
 }
 
@@ -92,6 +95,7 @@ test "an expert can't tell which questions are tests while the round is open" wi
     expect ann.post("{study}/open", "").status() == 200
     expect estimate(bo, study, [(1.0, 2.0, 3.0); 3]).status() == 200
     try_refused_writes(bo, study, id)
+    try_own_copy(bo, study)
   })
 }
 
@@ -171,7 +175,7 @@ test "after closing, an expert can't tell who the others were" with scenarios {
   })
 }
 
-// Closes the round, and has each expert try the results and the writes that no longer work.
+// Closes the round, and has each expert try the results, the writes that no longer work and a copy.
 fn close_for(experts: [TestClient], coordinator: TestClient, study: Str, question_id: Str) {
   expect coordinator.post("{study}/close", "").status() == 200
   first_id = coordinator.get("{study}/experts").text_at("experts.0.id")
@@ -180,7 +184,18 @@ fn close_for(experts: [TestClient], coordinator: TestClient, study: Str, questio
     expect refusal(expert.get("{study}/results")) == "403 not_coordinator"
     expect estimate(expert, study, bo_ranges).status() == 409
     try_refused_writes(expert, study, question_id)
+    try_own_copy(expert, study)
   }
+}
+
+// A copy's maker is its coordinator, and so can see more of it than of the original.
+fn try_own_copy(outsider: TestClient, study: Str) {
+  own = copy_study(outsider, study)
+  for part in ["questions", "method", "experts"] {
+    expect outsider.get("{own}/{part}").status() == 200
+  }
+
+  _ = outsider.post("{own}/open", "")  // A refusal says whether it has a test.
 }
 
 // two_worlds can't make these up, because none of them works in its scenes.
