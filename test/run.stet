@@ -12,6 +12,8 @@ data Login is Json { name: Text, password: Text }
 data Joined is Json { token: Text }
 data Saved is Json { id: Text }
 data NewQuestion is Json { text: Text, scale: Text, answer: F64? }
+data Question is Json { id: Text, text: Text, unit: Text, scale: Text, answer: F64? }
+data Questions is Json { questions: List<Question> }
 data Range is Json { low: F64, middle: F64, high: F64 }
 data Estimates is Json { ranges: Map<Text, Range> }
 data Score is Json { calibration: F64, weight: F64 }
@@ -116,6 +118,21 @@ fn check_shifts(ann: web.Client, id: Str, unknowns: Int) {
   for shift in shifts { check_results(shift, expert_count - 1, unknowns) }
 }
 
+// Returns the copy's id.
+fn copy_study(member: web.Client, id: Str) -> Text {
+  began = Clock.monotonic()
+  created = member.post_json<Saved>("/studies/{id}/copy", `{"title":"Second try"}`)
+  Log.line("the copy took {Clock.monotonic() - began}")
+  created.id
+}
+
+// A copy has the questions just as its maker is shown them in the original.
+fn check_copy(member: web.Client, id: Str, copy_id: Str) {
+  copied = member.get_json<Questions>("/studies/{copy_id}/questions")
+  if copied.questions.size != question_count { panic("a question wasn't copied") }
+  if copied != member.get_json<Questions>("/studies/{id}/questions") { panic("the copy differs") }
+}
+
 fn main() {
   var server = start()
   ann = sign_up("ann")
@@ -134,8 +151,12 @@ fn main() {
     if calibrations[at] / calibrations[at - 1] < 1.000001 { panic("two calibrations are alike") }
   }
 
+  (anns_copy, experts_copy) = (copy_study(ann, id), copy_study(experts[0], id))
+
   _ = exec.stop(server, :kill, 0s)
   server = start()
+  check_copy(ann, id, anns_copy)
+  check_copy(experts[0], id, experts_copy)
   if ann.get_json<Results>("/studies/{id}/results") != results { panic("the results changed") }
   if ann.get_json<Results>("/studies/{optimised_id}/results") != optimised {
     panic("the optimised results changed")
