@@ -15,11 +15,72 @@ pub fn State.add_study(edit self, edit tx: Tx, title: Title) -> Summary {
 
 // Each question keeps its id, and so its place in the order.
 pub fn State.copy_study(edit self, edit tx: Tx, original_id: Str, title: Title) -> Summary {
+  claim if succeeds { (old self).is_part_of(tx.user_id, original_id) }
+
+  // It's a new draft of the caller's, with the original's method and no experts.
+  claim if succeeds {
+    (old @studies).row(result.id) is none
+      and (old @studies).row(original_id) is some(original)
+      and identical(
+        @studies.row(result.id),
+        some(Study { title, coordinator: tx.user_id, method: original.method }),
+      )
+  }
+
+  // It has each question under the same id, with its answer only if the caller could see that.
+  claim if succeeds and (old @studies).row(original_id) is some(original) {
+    every id: Text {
+      if (old @questions).row((original_id, id)) is some(question) {
+        @questions.row((result.id, id)) is some(copied)
+          and is_copy_of(copied, question, original.coordinator == tx.user_id)
+      }
+    }
+  }
+
+  // Nothing else is added, changed or removed.
+  claim if succeeds { @studies.differs_only_at(old @studies, result.id) }
+  claim identical(@sheets, old @sheets)
+  claim if succeeds {
+    every study_id: Text, id: Text {
+      if study_id != result.id or (old @questions).row((original_id, id)) is none {
+        identical(@questions.row((study_id, id)), (old @questions).row((study_id, id)))
+      }
+    }
+  }
+
   template = @template(tx.user_id, original_id)
   created = @add_study(edit tx, title)
   @set_method(tx, created.id, template.method)
-  for (id, question) in template.questions { @insert_question(created.id, id, question) }
+  spec started = self
+  for at, (id, question) in template.questions {
+    invariant identical(@studies, started.studies) and identical(@sheets, started.sheets)
+    invariant at == 0 or @questions.count_under(created.id) <= max_questions
+
+    // The questions so far have been added, and no other row has changed.
+    invariant every entry in template.questions[..at] {
+      identical(@questions.row((created.id, entry.0)), some(entry.1))
+    }
+
+    invariant every study_id: Text, other: Text {
+      if study_id != created.id or not template.questions[..at].any(entry => entry.0 == other) {
+        identical(@questions.row((study_id, other)), started.questions.row((study_id, other)))
+      }
+    }
+
+    @insert_question(created.id, id, question)
+  }
+
   created
+}
+
+spec fn is_copy_of(copied: Question, question: Question, keeps_answer: Bool) -> Bool {
+  copied.text == question.text
+    and copied.unit == question.unit
+    and copied.quantity.scale == question.quantity.scale
+    and identical(
+      copied.quantity.answer,
+      if keeps_answer { question.quantity.answer } else { none },
+    )
 }
 
 // A closed study is a record that others rely on, so it stays.

@@ -25,6 +25,7 @@ pub type Read =
   | method
   | experts
   | questions
+  | template  // which is read by copying the study
   | ranges(expert_id: Text)
   | results
   | removals
@@ -42,6 +43,7 @@ inline fn look_alike(
     :method => agree(one, other, state => state.method(caller, study_id))
     :experts => agree(one, other, state => state.experts(caller, study_id))
     :questions => agree(one, other, state => state.questions(caller, study_id))
+    :template => agree(one, other, state => state.template(caller.id, study_id))
     :ranges(expert_id) => agree(one, other, state => state.ranges(caller, study_id, expert_id))
     :results => agree(one, other, state => state.results(caller, study_id))
     :removals => agree(one, other, state => state.removals(caller, study_id))
