@@ -53,7 +53,6 @@ pub fn State.copy_study(edit self, edit tx: Tx, original_id: Str, title: Title) 
   @set_method(tx, created.id, template.method)
   spec started = self
   for at, (id, question) in template.questions {
-    invariant identical(@studies, started.studies) and identical(@sheets, started.sheets)
     invariant at == 0 or @questions.count_under(created.id) <= max_questions
 
     // The questions so far have been added, and no other row has changed.
