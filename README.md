@@ -49,6 +49,7 @@ A study goes from `draft` to `open` to `closed`. Below, S stands for `/studies/:
 | `GET /studies` | any member | | Their studies, newest first. Takes `limit`, and the last page's `next` as `from` |
 | `GET S` | coordinator, expert | | Its title and phase, and the caller's role |
 | `DELETE S` | coordinator | until closed | |
+| `POST S/copy` | coordinator, expert | | `{title}`. Makes a new draft that the caller coordinates, and replies as `POST /studies` does |
 | `PUT S/method` | coordinator | draft | `{cutoff?, optimise?}`: a number from 0 to 1, and true or false. One that's left out becomes 0 or false, as in a new study |
 | `GET S/method` | coordinator, expert | | What was set, and never what came of it |
 | `POST S/questions`, `PUT S/questions/:id` | coordinator | draft | `{text, unit?, scale?, answer?}`. An `answer` makes it a test. `scale` is `linear`, or `log` if the order of magnitude is in doubt |
@@ -67,6 +68,14 @@ A study goes from `draft` to `open` to `closed`. Below, S stands for `/studies/:
 | `GET /healthz` | anyone | | |
 
 A refusal is `{error, message}`, with a `field` if one is at fault. A write that repeats an `idempotency-key` header gets the first reply, for a day, even if its study has been deleted.
+
+### Copying a study
+
+A copy has the original's method and questions, in the same order and with the same ids, but no experts or ranges. From then on it's an ordinary draft, and neither study affects the other.
+
+**If a test answer turns out to be wrong once the round has opened, start again from a copy.** Mend the answer there, invite the panel and open it. Each expert can send the very body that they sent before. Then delete the original, if it hasn't closed.
+
+**An expert's copy has no answers,** since those are the coordinator's secret, and so is which questions are tests. Every question is an unknown until they give it an answer of their own.
 
 ## The method
 
@@ -100,8 +109,10 @@ If nobody reaches the cutoff, it's lowered to the panel's best calibration, and 
 - **An expert who is cut still sets the ends for the tests.** So a vast range on a test changes everyone's information, and with it the weights.
 - **Wrong join codes aren't limited.** A guesser can try thousands a second, so a random code is safe, but a phrase about the study may not be.
 - **Accounts can't be removed.** A stranger who joined before the code was set, or while it had leaked, keeps their account and their studies.
-- **Members are trusted not to fill the server.** Everything is in memory, and one member's quotas allow 1.6 GB of questions, which nobody else can delete. Once it's full, submissions get 507.
+- **Members are trusted not to fill the server.** Everything is in memory, and one member's quotas allow 1.6 GB of questions, which nobody else can delete. By copying, that takes only about 1,200 requests. Once it's full, submissions get 507.
 - **A coordinator is trusted not to take part under a second account,** with which the answers would win them most of the weight. Nothing verifies a name, and one can look just like another.
+- **A coordinator who repeats a closed study knows the last round's ranges.** If the panel sends the same ones, the copy's method and answers could be chosen to favour someone. Nothing records that a study is a copy.
+- **An expert can read a draft's questions by copying it,** though not their answers, and keeps that copy even if they're removed. To keep a draft private, invite the panel after opening.
 - **Deleting a study doesn't erase it at once.** Its rows go, but can stay in the data's files for a day. So can the kept replies to writes that had an `idempotency-key`, which give a caller back the question or ranges that they sent.
 - **Results are worked out on request, and aren't stored.** A release that mends wrong arithmetic changes closed studies' figures too. A new way of working them out must never reach a study whose round has opened.
 
@@ -128,7 +139,13 @@ If nobody reaches the cutoff, it's lowered to the panel's best calibration, and 
 - A submission is saved with each range under the question that it was sent for. Reading an expert's ranges gives that expert's, under the same questions.
 - An expert in an open round is refused only if their ranges don't fit the questions. A closed study's coordinator may read its results, its shifts and each expert's ranges.
 
-**Every route, including any that's added later.** Deleting a study that hasn't closed is the one way to remove what they protect, and it leaves no questions or ranges in the tables. Copies can stay in the data's files and in kept replies (see Limits).
+**Copying**
+
+- Only someone who is part of a study can copy it. The copy is a new draft of theirs, with the title that they gave, the original's method and no experts.
+- It's given just the original's questions, each with its id, text, unit and scale. The coordinator's copy has their answers, and an expert's has none.
+- Making it changes no other study or question, and adds or changes no ranges. That a valid request gets its copy is only tested, and so is that later changes never reach the other study.
+
+**Every route, including any that's added later.** Deleting a study that hasn't closed is the one way to remove what they protect, and it leaves no questions or ranges in the tables. They can stay in the data's files and in kept replies (see Limits), and any copy of the study keeps its own questions.
 
 - Only its coordinator changes a study or its questions, and their account is never one of its experts. Nothing stops a person from having two accounts.
 - A round opens only with a test and an unknown, and its questions, answers and method never change after that.
@@ -141,6 +158,7 @@ If nobody reaches the cutoff, it's lowered to the panel's best calibration, and 
 
 - What an expert submitted makes no difference to another expert's read of the study, even to a refusal, and even after closing. Until closing, it makes none to the coordinator's.
 - The test answers, and which questions have one, make no difference to anyone's read of the study but the coordinator's, in any phase.
+- Neither of those secrets makes any difference to what an expert's copy takes from the study.
 - Results and shifts are for the coordinator alone, and can't be read before closing.
 
 **Joining**
@@ -152,7 +170,7 @@ If nobody reaches the cutoff, it's lowered to the panel's best calibration, and 
 
 - They cover calls that return, so they don't rule out a panic, and they say nothing of timing. They take the library's store and sign-in on trust.
 - They don't say how a calibration, an information score, a kept expert's weight, a pooled value or the pool's score is worked out. Code that ignored the weights, or used another expert's information, would still pass them.
-- Those about reports and secrets are about the functions that the routes call, and not the handlers or the JSON. Those about secrets cover the reads that src/secrets.stet lists, of the study that has the secret.
+- Those about reports, copying and secrets are about the functions that the routes call, and not the handlers or the JSON. Those about secrets cover the reads that src/secrets.stet lists, of the study that has the secret.
 - Those about joining don't say that the server's code is the one in `JOIN_CODE`, or that it has one whenever that's set. They rely on package.stet's list of the library's other ways to make an account.
 - The rules on routes are about each change, and don't look at rows that an earlier release saved.
 
@@ -168,8 +186,8 @@ If nobody reaches the cutoff, it's lowered to the panel's best calibration, and 
 - The figures themselves. Experts' scores and pooled values are compared with numbers from a separate 40-digit version of the method, and cutoffs and the pool's score with the owner's worked studies. Generated studies go through the routes, with generated methods, and their results and shifts are compared with the plain version in src/plain.tests. On a linear scale, pooled values are checked to 12 digits against exact arithmetic, for ranges and weights of any size. Nothing has been compared with published software.
 - That the pool's score is finite, and that a study with no method set has the same figures as before there were cutoffs.
 - That the handlers pass on what they're sent, and reply with what they're given, and that the other valid requests are accepted.
-- That no write, and no read of another study, gives a secret away, and that no route mixes up two studies.
+- That no other write, and no read of another study, gives a secret away, and that no route mixes up two studies.
 - That an expert can't tell who else was invited.
 - That `JOIN_CODE` sets the code, that a short or empty one stops the server, and that the code reaches no reply, log or file.
-- Crashes, disk faults, and requests that race with opening, closing or removing an expert.
-- The largest study, of 50 experts and 200 questions. Its results take about 20 ms, and its shifts under a second. Optimised, with 199 tests, they take about 60 ms and 2 s.
+- Crashes, disk faults, and requests that race with opening, closing, copying or removing an expert. That includes a copy's being made whole or not at all.
+- The largest study, of 50 experts and 200 questions. Its results take about 20 ms, and its shifts under a second. Optimised, with 199 tests, they take about 60 ms and 2 s. Copying it takes about 10 ms.
