@@ -120,45 +120,50 @@ If nobody reaches the cutoff, it's lowered to the panel's best calibration, and 
 
 **The method**
 
-- Every pooled range has low ≤ middle ≤ high, and for an unknown, each of the three lies between the least and the greatest that the experts in the pool gave for it.
-- A test answer falls in exactly one of an expert's four intervals. Their four counts are of their own ranges against those questions' answers, and add up to the number of tests.
+- Every pooled range has low ≤ middle ≤ high. For an unknown, the pooled low is between the least and the greatest low of the experts in the pool. The same goes for the middle and the high.
+- A test answer falls in exactly one of an expert's four intervals, and each test is counted once, in that interval. Which of the pool's intervals it falls in is only tested.
 - What the experts say about the unknowns has no effect on any score or weight, on the cutoff that's used, or on the weighted pool's score.
-- The pooling of each unknown is given the kept experts' ranges for that question, and the weights that are reported. For `equal_weights`, it's given everyone's, and the same weight for each.
+- Pooling an unknown starts from the kept experts' ranges for it, and the weights that are reported. For `equal_weights`, it starts from everyone's ranges, with the same weight for each.
 
-**The cutoff**
+**The cutoff.** An expert is kept if their calibration reaches the cutoff that's used, and is otherwise cut. That comparison is only tested, and these rules rely on it.
 
 - An expert who is cut has a weight of exactly 0, and their other scores are as they'd be with no cutoff. What they said about the unknowns makes no difference to any figure in the results, outside `equal_weights`.
 - Someone is always kept. With no cutoff and no optimising, everyone is.
-- `cutoff_met` is true just when someone reaches the study's cutoff. Without optimising, the cutoff used is the study's if it's met, and the best calibration if it isn't. With optimising, if the study's is met, the one used is an expert's calibration that reaches it. That it gives the best pool is only tested, and so is the comparison that says whether a cutoff is reached.
+- `cutoff_met` is true just when someone reaches the study's cutoff.
+- Without optimising, the cutoff used is the study's if it's met, and the best calibration if it isn't.
+- With optimising, if the study's cutoff is met, the one used is an expert's calibration that reaches it. That it gives the best pool is only tested, and so is lowering a cutoff that isn't met.
 
 **The reports**
 
 - The results are the figures for that study's stored method and questions, and for everyone on its panel who submitted. Each score is under its expert, and each unknown has its own pooled range.
 - The figures without an expert are those of the whole method on the other experts' ranges, with the cutoff chosen afresh, and each shift is the new value minus the old.
-- A method is saved as it was sent, just when a draft's coordinator sets it. Everyone in the study, and nobody else, can read it.
+- A draft's coordinator can set its method, and it's saved as they sent it. Everyone in the study, and nobody else, can read it.
 - A submission is saved with each range under the question that it was sent for. Reading an expert's ranges gives that expert's, under the same questions.
-- An expert in an open round is refused only if their ranges don't fit the questions. A closed study's coordinator may read its results, its shifts and each expert's ranges.
+- An expert in an open round may submit, if they give a valid range for each question and for no other.
+- A closed study's coordinator may read its results, its shifts and each expert's ranges.
 
 **Copying**
 
 - Only someone who is part of a study can copy it. The copy is a new draft of theirs, with the title that they gave, the original's method and no experts.
-- It's given just the original's questions, each with its id, text, unit and scale. The coordinator's copy has their answers, and an expert's has none.
+- It gets just the original's questions, each with its id, text, unit and scale. The coordinator's copy has their answers, and an expert's has none.
 - Making it changes no other study or question, and adds or changes no ranges. That a valid request gets its copy is only tested, and so is that later changes never reach the other study.
 
-**Every route, including any that's added later.** Deleting a study that hasn't closed is the one way to remove what they protect, and it leaves no questions or ranges in the tables. They can stay in the data's files and in kept replies (see Limits), and any copy of the study keeps its own questions.
+**Every route, including any that's added later.** These hold for as long as the study exists, and its coordinator can delete it until it closes.
 
 - Only its coordinator changes a study or its questions, and their account is never one of its experts. Nothing stops a person from having two accounts.
 - A round opens only with a test and an unknown, and its questions, answers and method never change after that.
-- Ranges are written only by their expert, in an open round, with one for each question that its scale allows.
+- Ranges are written only by their expert, in an open round. There's one for each question, and that question's scale allows it.
 - An expert who has submitted stays on the panel, and their ranges aren't removed.
 - A round closes only with two submissions or more, and a closed study is never changed or deleted.
 - A study doesn't grow past 50 experts or 200 questions.
+- Deleting a study removes all of its questions and ranges. They can stay for a day in the data's files and in kept replies (see Limits), and any copy keeps its own questions.
 
-**Secrets**
+**Secrets.** These cover one study at a time. An expert who sends the same ranges to a copy shows them to the copy's coordinator when it closes, even if the original is still open.
 
-- What an expert submitted makes no difference to another expert's read of the study, even to a refusal, and even after closing. Until closing, it makes none to the coordinator's.
-- The test answers, and which questions have one, make no difference to anyone's read of the study but the coordinator's, in any phase.
-- Neither of those secrets makes any difference to what an expert's copy takes from the study.
+- Nothing that an expert reads of a study depends on what another submitted, even after closing. That includes refusals.
+- Until closing, the coordinator can tell who has submitted, but nothing of their ranges.
+- Nothing that anyone but the coordinator reads of a study depends on the test answers, or on which questions are tests.
+- An expert's copy takes nothing that depends on those secrets.
 - Results and shifts are for the coordinator alone, and can't be read before closing.
 
 **Joining**
@@ -168,10 +173,12 @@ If nobody reaches the cutoff, it's lowered to the panel's best calibration, and 
 
 **Where the proofs stop**
 
-- They cover calls that return, so they don't rule out a panic, and they say nothing of timing. They take the library's store and sign-in on trust.
+- They don't rule out a panic, and they say nothing of timing. They take the library's store and sign-in on trust.
+- They say who may do something, and not that the server has room for it. A full server refuses even a valid submission, with 507.
 - They don't say how a calibration, an information score, a kept expert's weight, a pooled value or the pool's score is worked out. Code that ignored the weights, or used another expert's information, would still pass them.
-- Those about reports, copying and secrets are about the functions that the routes call, and not the handlers or the JSON. Those about secrets cover the reads that src/secrets.stet lists, of the study that has the secret.
-- Those about joining don't say that the server's code is the one in `JOIN_CODE`, or that it has one whenever that's set. They rely on package.stet's list of the library's other ways to make an account.
+- Those about reports, copying and secrets are about the functions that the routes call, and not the handlers or the JSON. Those about secrets cover the reads that src/secrets.stet lists, and not the reply to any write, such as copying.
+- They don't say that a study's title, questions and panel are hidden from those who aren't part of it, or that `GET S/questions` makes an expert wait for the round. Both are only tested.
+- Those about joining don't say that the server's code is the one in `JOIN_CODE`, or that it has one whenever that's set. They rely on package.stet to ban each of the library's other ways to make an account.
 - The rules on routes are about each change, and don't look at rows that an earlier release saved.
 
 ## What's checked as it runs
@@ -186,7 +193,7 @@ If nobody reaches the cutoff, it's lowered to the panel's best calibration, and 
 - The figures themselves. Experts' scores and pooled values are compared with numbers from a separate 40-digit version of the method, and cutoffs and the pool's score with the owner's worked studies. Generated studies go through the routes, with generated methods, and their results and shifts are compared with the plain version in src/plain.tests. On a linear scale, pooled values are checked to 12 digits against exact arithmetic, for ranges and weights of any size. Nothing has been compared with published software.
 - That the pool's score is finite, and that a study with no method set has the same figures as before there were cutoffs.
 - That the handlers pass on what they're sent, and reply with what they're given, and that the other valid requests are accepted.
-- That no other write, and no read of another study, gives a secret away, and that no route mixes up two studies.
+- That no write, and no read of another study, gives a secret away, and that no route mixes up two studies.
 - That an expert can't tell who else was invited.
 - That `JOIN_CODE` sets the code, that a short or empty one stops the server, and that the code reaches no reply, log or file.
 - Crashes, disk faults, and requests that race with opening, closing, copying or removing an expert. That includes a copy's being made whole or not at all.
