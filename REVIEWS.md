@@ -48,3 +48,31 @@ The limits that the owner has already accepted are as README.md says. One needle
 - **The largest study,** in eight shapes. Results took under 0.1 s, and shifts at most 4.2 s. Other callers didn't slow them, and 16 requests for shifts at once were all answered.
 - **Callers and input.** Each read as a stranger, an expert and the coordinator; copies of copies; repeated idempotency keys; odd titles, names, numbers and join codes; 1,020 copies racing for the last of 1,000 places; and paging while deleting.
 - **Stored data.** A kill during copying left every acknowledged copy, and all were whole. A second server on the same data, or one on a damaged file, refuses to start. So does one on a file that was cut short after a clean stop. After a kill, it takes the cut for a torn write, logs that and starts without the later writes.
+
+## 2027-01-08, of 78a79ca
+
+No new bug. I looked where the review above didn't. Its bug is still open, and its input still gives 0.362666 for 0.935778.
+
+### For the owner to decide
+
+I saw each of these, but an owner could fairly want or accept them.
+
+1. **A question's id can show which questions are tests.** Its first 14 hex digits are the time at which it was added. ann added three tests, waited two seconds and added two unknowns, and bo could read that gap from `GET S/questions`. The proof still holds, since the hint is in when she typed them. But entering the tests in one sitting is natural, and README.md doesn't tell a coordinator to mix them in.
+2. **README.md promises too much for `idempotency-key`.** It says that a repeated write gets the first reply, but a refused one runs again. `POST S/close` got 409 `too_few_experts`, and after a second submission, the same request and key closed the study for good. Accounts' routes don't give the first reply either: a repeated join gets 409 `taken`, a login a new token, and a logout 401. I'd change the sentence, and not the program.
+3. **A copy accepts old ranges for a question that has changed.** In a copy of README.md's study, ann changed the test from 11.25 cm to 112.5 mm. It kept its id, so both experts sent their old bodies, as README.md suggests, and got 200. bo's weight went from 0.90 to 0.53, and the pooled middle from 37.8 to 26.4.
+4. **A leaked password or token can't be taken back.** No route changes a password, and logging out ends only the token that's sent. After ann logged in and out, her earlier token still read the test answers. README.md's limits don't mention this.
+5. **An answer of 0 is a miss for an expert whose low is 0,** as NOTES.md says, even for a quantity that can't be negative. With one such test, bo's weight was 0.71 for 0, 1, 3, and 0.94 with a low of -0.001.
+6. **An expert can't refuse an invitation, or leave.** One member invited bo to 1,000 drafts, which put bo's real studies on page 21 of `GET /studies`. bo got 403 for trying to leave one.
+7. **A backup has to be restored with the server stopped,** and README.md says nothing of backups. I copied older files over a running server's four times. Twice it refused the next submission with 503. Twice it replied 200, and then either restarted without that submission or refused the files as damaged. When I swapped the whole folder, it acknowledged one more submission, which the restart didn't have. With the folder swapped or removed, `GET /healthz` said `ok` while submissions got 503.
+
+### What I tried
+
+- **Ties.** 2,000 studies of small whole numbers, on both scales and with five methods. I ran each again with its experts and questions shuffled, and most with the tests in another unit or from another origin. Every result and shift agreed to eight digits.
+- **Poor and large panels.** 150 studies with up to 50 experts and 199 tests, half of them with only badly biased experts, and with figures as small as 1e-258. Each one's results, and one of its shifts, agreed to 12 digits with my own 330-digit version of the method.
+- **Races with kills.** In 300 rounds, six submissions raced with those experts' removal and with closing, and in a third of them with deletion. I killed the server in 75. No acknowledged write was lost, and no refused one was counted.
+- **Whether the largest shifts hold up others,** on one, two and four cores. With 40 asked for at once, some or all of those were refused or timed out. Other callers' submissions, logins, results and shifts were all answered within half a second.
+- **Running out of room.** At a limit on file size, a submission got 507 and left the last one whole, and writes resumed once the limit was lifted. With memory full, closing, logging in and out, restarting and deleting all worked.
+- **Releases and links.** A round that was opened before there were cutoffs closed with the right figures after an upgrade. That older release refuses today's data, and leaves it whole. Data that's reached through a link works, and a second server can't open it that way.
+- **Input and the join code.** Misspelt and repeated fields, a question given twice in a sheet, names that differ in case or Unicode form, odd paths and methods, one idempotency key from three callers, and an indented sheet of 200 questions. The code reached neither the log nor the data when it was sent in a URL, as a token, as a login's name or as an idempotency key. README.md's example works, with and without a code.
+
+I didn't try anything that takes a day or more, such as the erasing of deleted rows or the end of a session.
