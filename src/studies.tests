@@ -1,8 +1,8 @@
 import tasks
 import server/scenarios { anonymous, kill, start }
 import ./scenes {
-  Scene, answered_study, bo_ranges, create_study, draft_study, estimate, invite, refusal, sign_up,
-  with_server,
+  Scene, answered_study, bo_ranges, copy_study, create_study, draft_study, estimate, invite,
+  open_study, refusal, sign_up, with_server,
 }
 
 test "a new study is a draft, and is saved once for each idempotency key" with scenarios {
@@ -39,6 +39,20 @@ test "a member's list has the studies that they're part of, newest first" with s
     expect second.text_at("studies.0.title") == "Jakarta"
     expect second.text_at("studies.0.role") == "expert" and second.json_at("next") == "null"
     expect bo.get(hidden).status() == 404
+  })
+}
+
+test "an expert can tell a study from a copy that has its title" with scenarios {
+  with_server(() => {
+    Scene { bo, cy, study, .. } = open_study()
+    lookalike = copy_study(bo, study, "Jakarta")
+    _ = invite(bo, lookalike, cy)
+
+    listed = cy.get("/studies")
+    for at, (path, name) in [(lookalike, "bo"), (study, "ann")] {
+      expect listed.text_at("studies.{at}.coordinator") == name
+      expect cy.get(path).body == listed.json_at("studies.{at}")
+    }
   })
 }
 
