@@ -1,7 +1,7 @@
 import tasks
 import server/scenarios { anonymous, kill, start }
 import ./scenes {
-  Scene, answered_study, bo_ranges, copy_study, create_study, draft_study, estimate, invite,
+  Scene, answered_study, ask, bo_ranges, copy_study, create_study, draft_study, estimate, invite,
   open_study, refusal, sign_up, with_server,
 }
 
@@ -52,6 +52,43 @@ test "an expert can tell a study from a copy that has its title" with scenarios 
     for at, (path, name) in [(lookalike, "bo"), (study, "ann")] {
       expect listed.text_at("studies.{at}.coordinator") == name
       expect cy.get(path).body == listed.json_at("studies.{at}")
+    }
+  })
+}
+
+type Member = Int where 0 <= it <= 2
+type Coordinators = List<Member> where it.size <= 4
+
+// Each study but the first is a copy of the one before, and has the other two members as experts.
+test "every reply with a role names the true coordinator" (turns: Coordinators) with scenarios {
+  with_server(() => {
+    people = ["ann", "bo", "cy"].map(name => sign_up(name))
+    var studies = List<Text>()
+    for turn in turns {
+      coordinator = people[turn]
+      path = if studies.last() is some(original) { "{original}/copy" } else { "/studies" }
+      created = coordinator.post(path, `{"title":"Jakarta"}`)
+      expect created.text_at("coordinator") == coordinator.name
+      study = "/studies/{created.text_at("id")}"
+      studies.push(study)
+
+      _ = ask(coordinator, study, "How far did it sink?", 11.25)
+      _ = ask(coordinator, study, "How far will it sink?")
+      expect coordinator.post("{study}/open", "").text_at("coordinator") == coordinator.name
+      for expert in people.filter(person => person.name != coordinator.name) {
+        _ = invite(coordinator, study, expert)
+        expect expert.get(study).text_at("coordinator") == coordinator.name
+        _ = estimate(expert, study, List.filled(2 * studies.size, (1.0, 2.0, 3.0)))
+      }
+
+      expect coordinator.post("{study}/close", "").text_at("coordinator") == coordinator.name
+    }
+
+    for person in people {
+      listed = person.get("/studies")
+      for at, turn in turns.reversed() {
+        expect listed.text_at("studies.{at}.coordinator") == people[turn].name
+      }
     }
   })
 }
