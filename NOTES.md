@@ -27,6 +27,7 @@
 18. The pool's score is finite, even where rounding makes two pooled values equal.
 19. Copying changes nothing in the original, and a later change to either study, or its deletion, never reaches the other.
 20. A copy is made whole or not at all, even if the server crashes.
+21. Every reply that gives a study's `role` names the account that really coordinates it.
 
 ## Other rules
 

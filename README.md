@@ -47,7 +47,7 @@ A study goes from `draft` to `open` to `closed`. Below, S stands for `/studies/:
 | `POST /logout` | any member | | |
 | `POST /studies` | any member | | `{title}`. The caller is its coordinator |
 | `GET /studies` | any member | | Their studies, newest first. Takes `limit`, and the last page's `next` as `from` |
-| `GET S` | coordinator, expert | | Its title and phase, and the caller's role |
+| `GET S` | coordinator, expert | | Its `id`, `title` and `phase`, the caller's `role`, and the name of its `coordinator`. Creating, copying, opening, closing and listing give the same fields |
 | `DELETE S` | coordinator | until closed | |
 | `POST S/copy` | coordinator, expert | | `{title}`. Makes a new draft that the caller coordinates, and replies as `POST /studies` does |
 | `PUT S/method` | coordinator | draft | `{cutoff?, optimise?}`: a number from 0 to 1, and true or false. One that's left out becomes 0 or false, as in a new study |
@@ -68,6 +68,8 @@ A study goes from `draft` to `open` to `closed`. Below, S stands for `/studies/:
 | `GET /healthz` | anyone | | |
 
 A refusal is `{error, message}`, with a `field` if one is at fault. A write that repeats an `idempotency-key` header gets the first reply, for a day, even if its study has been deleted.
+
+**Experts: before you submit, check the study's id with its coordinator.** Anyone can make a study with the same title, and one name can look just like another. Whoever coordinates it can read your ranges once they close it.
 
 ### Copying a study
 
@@ -137,6 +139,7 @@ If nobody reaches the cutoff, it's lowered to the panel's best calibration, and 
 
 - The results are the figures for that study's stored method and questions, and for everyone on its panel who submitted. Each score is under its expert, and each unknown has its own pooled range.
 - The figures without an expert are those of the whole method on the other experts' ranges, with the cutoff chosen afresh, and each shift is the new value minus the old.
+- Everyone in a study, and nobody else, can read its summary at `GET S`, which has the name of the account that coordinates it. That name is only tested in the list, and in the replies to writes.
 - A draft's coordinator can set its method, and it's saved as they sent it. Everyone in the study, and nobody else, can read it.
 - A submission is saved with each range under the question that it was sent for. Reading an expert's ranges gives that expert's, under the same questions.
 - An expert in an open round may submit, if they give a valid range for each question and for no other.
@@ -177,7 +180,7 @@ If nobody reaches the cutoff, it's lowered to the panel's best calibration, and 
 - They say who may do something, and not that the server has room for it. A full server refuses even a valid submission, with 507.
 - They don't say how a calibration, an information score, a kept expert's weight, a pooled value or the pool's score is worked out. Code that ignored the weights, or used another expert's information, would still pass them.
 - Those about reports, copying and secrets are about the functions that the routes call, and not the handlers or the JSON. Those about secrets cover the reads that src/secrets.stet lists, and not the reply to any write, such as copying.
-- They don't say that a study's title, questions and panel are hidden from those who aren't part of it, or that `GET S/questions` makes an expert wait for the round. Both are only tested.
+- They don't say that a study's questions, its panel and its entry in the list are hidden from those who aren't part of it, or that `GET S/questions` makes an expert wait for the round. Both are only tested.
 - Those about joining don't say that the server's code is the one in `JOIN_CODE`, or that it has one whenever that's set. They rely on package.stet to ban each of the library's other ways to make an account.
 - The rules on routes are about each change, and don't look at rows that an earlier release saved.
 
@@ -185,6 +188,7 @@ If nobody reaches the cutoff, it's lowered to the panel's best calibration, and 
 
 - The rules in `State.rules`, at each change, though they're proved too.
 - An expert's low < middle < high, whenever a range is read or made, that an answer on a log scale is above 0, and that a cutoff is from 0 to 1.
+- That a study's coordinator has an account, whenever they're named.
 - That an expert's calibration is a number, and isn't negative.
 - That a study has a test, and sheets that fit its questions, whenever its figures are worked out. The rules above are meant to ensure that, but it isn't proved from them.
 

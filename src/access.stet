@@ -2,6 +2,7 @@
 part of state
 
 import server/http { SignedIn }
+import server/members { Members }
 import ./reports { Person, Record, Removal, Results }
 
 spec fn State.is_part_of(self, user_id: Str, study_id: Str) -> Bool {
@@ -38,27 +39,42 @@ fn State.coordinated_by(self, user_id: Str, study_id: Str) -> Study {
 pub type Role = coordinator | expert
 
 // What everyone in a study may see of it. An expert isn't told who the others are.
-pub data Summary { id: Text, title: Text, phase: Phase, role: Role }
-pub Summary is Json
-
-fn Study.summary(self, id: Str, user_id: Str) -> Summary {
-  role: Role = if @coordinator == user_id { :coordinator } else { :expert }
-  Summary { id, title: @title, phase: @phase, role }
+pub data Summary {
+  id: Text,
+  title: Text,
+  phase: Phase,
+  role: Role,
+  coordinator: Text,  // their account's name
 }
 
-pub fn State.summary(self, caller: SignedIn<Text>, study_id: Str) -> Summary {
-  @study_for(caller.id, study_id).summary(study_id, caller.id)
+pub Summary is Json
+
+fn Study.summary(self, accounts: Members, id: Str, user_id: Str) -> Summary {
+  role: Role = if @coordinator == user_id { :coordinator } else { :expert }
+  coordinator = accounts.get(@coordinator) else panic("an account is never removed")
+  Summary { id, title: @title, phase: @phase, role, coordinator: coordinator.name }
+}
+
+pub fn State.summary(self, accounts: Members, caller: SignedIn<Text>, study_id: Str) -> Summary {
+  claim succeeds == @is_part_of(caller.id, study_id)
+  claim if succeeds {
+    @studies.row(study_id) is some(study)
+      and accounts.get(study.coordinator)?.name == result.coordinator
+  }
+
+  @study_for(caller.id, study_id).summary(accounts, study_id, caller.id)
 }
 
 // The studies that the caller coordinates or is invited to, newest first.
 pub fn State.summaries(
   self,
+  accounts: Members,
   caller: SignedIn<Text>,
   cursor: Str,
   limit: Int,
 ) -> store.Page<Summary> {
   rows = @studies.all_with_key(it => it.person, caller.id).reversed()
-  rows.page(cursor, limit, (id, study) => study.summary(id, caller.id))
+  rows.page(cursor, limit, (id, study) => study.summary(accounts, id, caller.id))
 }
 
 // This is what was set. The cutoff that was used depends on secrets, so it's only in the reports.

@@ -10,7 +10,7 @@ pub fn State.add_study(edit self, edit tx: Tx, title: Title) -> Summary {
   id = tx.new_id()
   study = Study { title, coordinator: tx.user_id }
   @studies.insert(id, study)
-  study.summary(id, tx.user_id)
+  study.summary(tx.members, id, tx.user_id)
 }
 
 // Each question keeps its id, and so its place in the order.
@@ -261,7 +261,7 @@ pub fn State.open_round(edit self, tx: Tx, study_id: Str) -> Summary {
 
   study.phase = :open
   @studies.put(study_id, study)
-  study.summary(study_id, tx.user_id)
+  study.summary(tx.members, study_id, tx.user_id)
 }
 
 // This is final. Experts who haven't given their ranges are left out of the results.
@@ -277,7 +277,7 @@ pub fn State.close_round(edit self, tx: Tx, study_id: Str) -> Summary {
 
   study.phase = :closed
   @studies.put(study_id, study)
-  study.summary(study_id, tx.user_id)
+  study.summary(tx.members, study_id, tx.user_id)
 }
 
 fn Study.check_is_draft(self) {

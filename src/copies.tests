@@ -45,8 +45,8 @@ test "a copy is a new draft with the same method and questions, and no panel" wi
     id = created.text_at("id")
     second = "/studies/{id}"
     expect created.status() == 201 and second != study
-    expect created.body
-      == `{"id":"ID","title":"Second try","phase":"draft","role":"coordinator"}`.replace("ID", id)
+    fields = `"title":"Second try","phase":"draft","role":"coordinator","coordinator":"ann"`
+    expect created.body == `{"id":"ID",`.replace("ID", id) + fields + "}"
     expect ann.get("/studies").json_at("studies.0") == created.body
 
     for part in ["questions", "method"] {

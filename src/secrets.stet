@@ -33,13 +33,15 @@ pub type Read =
 inline fn look_alike(
   one: State,
   other: State,
+  accounts: Members,
   caller: SignedIn<Text>,
   study_id: Str,
   asked: Read,
 ) -> ProofOnly<Bool> {
   match asked {
-    :summary => agree(one, other, state => state.summary(caller, study_id))
-    :summaries(cursor, limit) => agree(one, other, state => state.summaries(caller, cursor, limit))
+    :summary => agree(one, other, state => state.summary(accounts, caller, study_id))
+    :summaries(cursor, limit) =>
+      agree(one, other, state => state.summaries(accounts, caller, cursor, limit))
     :method => agree(one, other, state => state.method(caller, study_id))
     :experts => agree(one, other, state => state.experts(caller, study_id))
     :questions => agree(one, other, state => state.questions(caller, study_id))
@@ -54,6 +56,7 @@ inline fn look_alike(
 // coordinator's once it has closed. Only the coordinator can tell whether they submitted at all.
 pub fn sheet_is_secret(
   state: State,
+  accounts: Members,
   caller: SignedIn<Text>,
   study_id: Str,
   asked: Read,
@@ -73,13 +76,14 @@ pub fn sheet_is_secret(
 
   // allow(lost-edit): this state is only compared.
   other.sheets.put((study_id, expert_id), other_sheet)
-  look_alike(state, other, caller, study_id, asked)
+  look_alike(state, other, accounts, caller, study_id, asked)
 }
 
 // A question's answer, and whether it has one, make no difference to any read of the study by
 // anyone but its coordinator, in any phase.
 pub fn answer_is_secret(
   state: State,
+  accounts: Members,
   caller: SignedIn<Text>,
   study_id: Str,
   asked: Read,
@@ -111,7 +115,7 @@ pub fn answer_is_secret(
 
   prove identical(without_answers(was), without_answers(now))
   prove identical(was.map(entry => entry.0), now.map(entry => entry.0))
-  look_alike(state, other, caller, study_id, asked)
+  look_alike(state, other, accounts, caller, study_id, asked)
 }
 
 // Two lists that have the same ids, in rising order, have them at the same positions.

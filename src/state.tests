@@ -220,9 +220,3 @@ test "the largest study has results even if everyone misses every test" {
   expect weights.all(weight => weight > 0.0) and weights.sum().is_near(1.0, 1e-12)
   expect 12.0 < results.estimates[0].pooled.low < 19.0
 }
-
-test "a member coordinates at most 1,000 studies" {
-  var state = State {}, tx = saved_state.fake_tx("ann", Moment.epoch())
-  for _ in 0..1_000 { _ = state.add_study(edit tx, "Jakarta") }
-  expect state.add_study(edit tx, "Jakarta") fails error.Error { status: 409, .. }
-}

@@ -46,15 +46,16 @@ data Wanted is http.Query { from: Text = "", limit: PageSize = 50 }
 data Studies { studies: List<Summary>, next: Text? }
 Studies is Json { writes_null = true }
 
-fn list(caller: SignedIn<Text>, request: Request, wanted: Wanted) -> Studies {
-  database.read(request, state => {
-    page = state.summaries(caller, wanted.from, wanted.limit)
-    Studies { studies: page.items, next: page.next }
-  })
+// Here and in `show`, the accounts are read after the studies, so they include every coordinator.
+fn list(caller: SignedIn<Text>, wanted: Wanted) -> Studies {
+  state = database.state()
+  page = state.summaries(database.members(), caller, wanted.from, wanted.limit)
+  Studies { studies: page.items, next: page.next }
 }
 
-fn show(caller: SignedIn<Text>, request: Request, study_id: Str) -> Summary {
-  database.read(request, state => state.summary(caller, study_id))
+fn show(caller: SignedIn<Text>, study_id: Str) -> Summary {
+  state = database.state()
+  state.summary(database.members(), caller, study_id)
 }
 
 fn remove(caller: SignedIn<Text>, request: Request, study_id: Str) -> Response {

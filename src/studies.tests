@@ -24,6 +24,14 @@ test "a study needs an account and a title" with scenarios {
   })
 }
 
+test "a member coordinates at most 1,000 studies" with scenarios {
+  with_server(() => {
+    ann = sign_up("ann")
+    for _ in 0..1_000 { _ = create_study(ann) }
+    expect refusal(ann.post("/studies", `{"title":"Jakarta"}`)) == "409 too_many_studies"
+  })
+}
+
 test "a member's list has the studies that they're part of, newest first" with scenarios {
   with_server(() => {
     (ann, bo) = (sign_up("ann"), sign_up("bo"))
