@@ -102,6 +102,24 @@ test "a wrong answer is mended in a copy, and neither study reaches the other" w
   })
 }
 
+test "an expert can't copy a study until it opens" with scenarios {
+  with_server(() => {
+    Scene { ann, bo, study, .. } = draft_study()
+    listed = bo.get("/studies").body
+    refused = bo.post("{study}/copy", titled)
+    expect refused.status() == 409 and refused.text_at("error") == "not_open"
+    expect bo.get("/studies").body == listed and stored_rows("questions").size == 2
+    expect sign_up("di").post("{study}/copy", titled).status() == 404
+    expect ann.post("{study}/copy", titled).status() == 201
+
+    expect ann.post("{study}/open", "").status() == 200
+    created = bo.post("{study}/copy", titled)
+    copied = bo.get("/studies/{created.text_at("id")}/questions")
+    expect created.status() == 201 and copied.int_at("questions.size") == 2
+    expect not copied.body.contains("answer")
+  })
+}
+
 test "an expert's copy has every question as an unknown, in any phase" with scenarios {
   with_server(() => {
     Scene { ann, bo, cy, study, test_id, .. } = draft_study()
