@@ -80,6 +80,23 @@ test "nobody can tell what an expert said while the round is open" with scenario
   })
 }
 
+test "an expert can't tell what a draft asks" with scenarios {
+  two_worlds.run(with_server, worlds => {
+    Scene { ann, bo, study, test_id, .. } = draft_study()
+    path = "{study}/questions/{test_id}"
+    _ = worlds.secretly_either(
+      owner: ann,
+      outsiders: [bo],
+      () => ann.put(path, `{"text":"How many wells?","unit":"wells","scale":"log"}`),
+      () => ann.delete(path),
+    )
+
+    try_refused_writes(bo, study, test_id)
+    _ = bo.put("{study}/estimates", `{"ranges":{}}`)  // A refusal could name a question.
+    _ = bo.post("{study}/copy", `{"title":"Mine"}`)
+  })
+}
+
 test "an expert can't tell which questions are tests while the round is open" with scenarios {
   two_worlds.run(with_server, worlds => {
     Scene { ann, bo, study, .. } = draft_study()

@@ -118,6 +118,33 @@ pub fn answer_is_secret(
   look_alike(state, other, accounts, caller, study_id, asked)
 }
 
+// Until the round opens, its questions make no difference to any read of the study by anyone but
+// its coordinator. They're swapped for those of `source`, which may be any at all.
+pub fn draft_is_secret(
+  state: State,
+  accounts: Members,
+  caller: SignedIn<Text>,
+  study_id: Str,
+  asked: Read,
+  source: State,
+) -> ProofOnly<Bool> fails nothing {
+  claim result
+
+  study = state.studies.get(study_id) else return proof_only(true)
+  if caller.id == study.coordinator or study.phase != :draft { return proof_only(true) }
+
+  // By `State.rules`, a draft has no sheets.
+  if state.sheets.has((study_id, caller.id)) { return proof_only(true) }
+
+  other = State {
+    studies: copy state.studies,
+    questions: copy source.questions,
+    sheets: copy state.sheets,
+  }
+
+  look_alike(state, other, accounts, caller, study_id, asked)
+}
+
 // Two lists that have the same ids, in rising order, have them at the same positions.
 proof fn same_ids(a: [(Text, Question)], b: [(Text, Question)]) {
   require every j in 0..a.size {
