@@ -2,8 +2,7 @@
 
 ## Open questions
 
-1. **Should an expert's copy have the test answers?** The ticket lets anyone in a study copy it, answers and all. But an expert could then read the answers in their copy, even while the round is open, against rules 5 and 12. So an expert's copy has every question as an unknown, and they enter their own answers before opening it. A coordinator's copy has the answers.
-2. **Should an expert be able to copy a draft?** The ticket says "in any phase", so they can. That shows them the draft's questions, without answers, though `GET S/questions` makes them wait until the round opens. A coordinator who minds can invite the panel after opening. The other choice is to refuse an expert's copy of a draft with 409 `not_open`.
+None.
 
 ## What must always hold
 
@@ -28,6 +27,7 @@
 19. Copying changes nothing in the original, and a later change to either study, or its deletion, never reaches the other.
 20. A copy is made whole or not at all, even if the server crashes.
 21. Every reply that gives a study's `role` names the account that really coordinates it.
+22. An expert is never shown a draft's questions, by any route.
 
 ## Other rules
 
@@ -36,7 +36,7 @@
 - A value is 0, or from 1e-100 to 1e100 in magnitude. On a log scale it has to be above 0.
 - An answer that equals one of an expert's values is in the interval below it. So one equal to `low` is a miss, and one equal to `high` isn't. The same goes for the pool's.
 - A wrong test answer can't be mended once the round has opened. Copy the study, and mend it in the copy.
-- Someone who isn't part of a study gets 404 for copying it, even if they're at their limit of studies.
+- Someone who isn't part of a study gets 404 for copying it, and an expert gets 409 `not_open` for copying a draft, even if they're at their limit of studies.
 - Rounding can make two pooled values equal, though an expert's never are. For the pool's information, they count as a last digit apart.
 - When optimising, a tie is measured against the greatest calibration times information, and not from one cutoff to the next.
 - A method's `cutoff` or `optimise` can be left out, but null gets 400.

@@ -49,7 +49,7 @@ A study goes from `draft` to `open` to `closed`. Below, S stands for `/studies/:
 | `GET /studies` | any member | | Their studies, newest first. Takes `limit`, and the last page's `next` as `from` |
 | `GET S` | coordinator, expert | | Its `id`, `title` and `phase`, the caller's `role`, and the name of its `coordinator`. Creating, copying, opening, closing and listing give the same fields |
 | `DELETE S` | coordinator | until closed | |
-| `POST S/copy` | coordinator, expert | | `{title}`. Makes a new draft that the caller coordinates, and replies as `POST /studies` does |
+| `POST S/copy` | coordinator, expert | for an expert, once open | `{title}`. Makes a new draft that the caller coordinates, and replies as `POST /studies` does |
 | `PUT S/method` | coordinator | draft | `{cutoff?, optimise?}`: a number from 0 to 1, and true or false. One that's left out becomes 0 or false, as in a new study |
 | `GET S/method` | coordinator, expert | | What was set, and never what came of it |
 | `POST S/questions`, `PUT S/questions/:id` | coordinator | draft | `{text, unit?, scale?, answer?}`. An `answer` makes it a test. `scale` is `linear`, or `log` if the order of magnitude is in doubt |
@@ -77,7 +77,7 @@ A copy has the original's method and questions, in the same order and with the s
 
 **If a test answer turns out to be wrong once the round has opened, start again from a copy.** Mend the answer there, invite the panel and open it. Each expert can send the very body that they sent before. Then delete the original, if it hasn't closed.
 
-**An expert's copy has no answers,** since those are the coordinator's secret, and so is which questions are tests. Every question is an unknown until they give it an answer of their own.
+**An expert's copy has no answers,** since those are the coordinator's secret, and so is which questions are tests. Every question is an unknown until they give it an answer of their own. **They can't copy a draft,** and get 409 `not_open`, since that would give them time to look up the tests.
 
 ## The method
 
@@ -114,7 +114,7 @@ If nobody reaches the cutoff, it's lowered to the panel's best calibration, and 
 - **Members are trusted not to fill the server.** Everything is in memory, and one member's quotas allow 1.6 GB of questions, which nobody else can delete. By copying, that takes only about 1,200 requests. Once it's full, submissions get 507.
 - **A coordinator is trusted not to take part under a second account,** with which the answers would win them most of the weight. Nothing verifies a name, and one can look just like another.
 - **A coordinator who repeats a closed study knows the last round's ranges.** If the panel sends the same ones, the copy's method and answers could be chosen to favour someone. Nothing records that a study is a copy.
-- **An expert can read a draft's questions by copying it,** though not their answers, and keeps that copy even if they're removed. To keep a draft private, invite the panel after opening.
+- **An expert keeps any copy that they've made,** even if they're removed from the original.
 - **Deleting a study doesn't erase it at once.** Its rows go, but can stay in the data's files for a day. So can the kept replies to writes that had an `idempotency-key`, which give a caller back the question or ranges that they sent.
 - **Results are worked out on request, and aren't stored.** A release that mends wrong arithmetic changes closed studies' figures too. A new way of working them out must never reach a study whose round has opened.
 
@@ -147,7 +147,7 @@ If nobody reaches the cutoff, it's lowered to the panel's best calibration, and 
 
 **Copying**
 
-- Only someone who is part of a study can copy it. The copy is a new draft of theirs, with the title that they gave, the original's method and no experts.
+- Only someone who is part of a study can copy it, and only its coordinator while it's a draft. The copy is a new draft of theirs, with the title that they gave, the original's method and no experts.
 - It gets just the original's questions, each with its id, text, unit and scale. The coordinator's copy has their answers, and an expert's has none.
 - Making it changes no other study or question, and adds or changes no ranges. That a valid request gets its copy is only tested, and so is that later changes never reach the other study.
 
@@ -166,6 +166,7 @@ If nobody reaches the cutoff, it's lowered to the panel's best calibration, and 
 - Nothing that an expert reads of a study depends on what another submitted, even after closing. That includes refusals.
 - Until closing, the coordinator can tell who has submitted, but nothing of their ranges.
 - Nothing that anyone but the coordinator reads of a study depends on the test answers, or on which questions are tests.
+- Nothing that anyone but the coordinator reads of a draft depends on its questions. This takes it that a draft has no ranges, as the rules on routes ensure.
 - An expert's copy takes nothing that depends on those secrets.
 - Results and shifts are for the coordinator alone, and can't be read before closing.
 
@@ -180,7 +181,7 @@ If nobody reaches the cutoff, it's lowered to the panel's best calibration, and 
 - They say who may do something, and not that the server has room for it. A full server refuses even a valid submission, with 507.
 - They don't say how a calibration, an information score, a kept expert's weight, a pooled value or the pool's score is worked out. Code that ignored the weights, or used another expert's information, would still pass them.
 - Those about reports, copying and secrets are about the functions that the routes call, and not the handlers or the JSON. Those about secrets cover the reads that src/secrets.stet lists, and not the reply to any write, such as copying.
-- They don't say that a study's questions, its panel and its entry in the list are hidden from those who aren't part of it, or that `GET S/questions` makes an expert wait for the round. Both are only tested.
+- They don't say that a study's questions, its panel and its entry in the list are hidden from those who aren't part of it. That's only tested.
 - Those about joining don't say that the server's code is the one in `JOIN_CODE`, or that it has one whenever that's set. They rely on package.stet to ban each of the library's other ways to make an account.
 - The rules on routes are about each change, and don't look at rows that an earlier release saved.
 

@@ -117,9 +117,14 @@ pub fn State.questions(self, caller: SignedIn<Text>, study_id: Str) -> List<(Tex
     }
   }
 
-  study = @study_for(caller.id, study_id)
+  @questions_for(caller.id, study_id)
+}
+
+// An expert has to wait for the round, and is never shown the answers.
+fn State.questions_for(self, user_id: Str, study_id: Str) -> List<(Text, Question)> {
+  study = @study_for(user_id, study_id)
   questions = @questions_of(study_id)
-  if study.coordinator == caller.id { return questions }
+  if study.coordinator == user_id { return questions }
 
   study.check_has_opened()
   without_answers(questions)
@@ -134,13 +139,11 @@ fn without_answers(questions: [(Text, Question)]) -> List<(Text, Question)> {
 // All that a copy takes from its original.
 data Template { method: Method, questions: List<(Text, Question)> }
 
-// Whoever makes a copy coordinates it, and is shown all of it. So an expert's has no answers.
+// Whoever makes a copy coordinates it, and is shown all of it. So it has only what they may read.
 fn State.template(self, user_id: Str, study_id: Str) -> Template {
-  study = @study_for(user_id, study_id)
-  questions = @questions_of(study_id)
   Template {
-    method: study.method,
-    questions: if study.coordinator == user_id { questions } else { without_answers(questions) },
+    method: @study_for(user_id, study_id).method,
+    questions: @questions_for(user_id, study_id),
   }
 }
 

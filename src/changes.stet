@@ -16,6 +16,9 @@ pub fn State.add_study(edit self, edit tx: Tx, title: Title) -> Summary {
 // Each question keeps its id, and so its place in the order.
 pub fn State.copy_study(edit self, edit tx: Tx, original_id: Str, title: Title) -> Summary {
   claim if succeeds { (old self).is_part_of(tx.user_id, original_id) }
+  claim if succeeds and (old @studies).row(original_id) is some(original) {
+    original.coordinator == tx.user_id or original.phase != :draft
+  }
 
   // It's a new draft of the caller's, with the original's method and no experts.
   claim if succeeds {

@@ -4,7 +4,7 @@ import tasks
 import server/scenarios { Reply, TestClient, anonymous, kill, move_clock, start, stored_rows }
 import ./scenes {
   Scene, ask, bo_ranges, copy_study, create_study, draft_study, estimate, estimates_body, invite,
-  refusal, sign_up, with_server,
+  open_study, refusal, sign_up, with_server,
 }
 
 const titled = `{"title":"Second try"}`
@@ -120,7 +120,7 @@ test "an expert can't copy a study until it opens" with scenarios {
   })
 }
 
-test "an expert's copy has every question as an unknown, in any phase" with scenarios {
+test "an expert's copy has every question as an unknown, even after closing" with scenarios {
   with_server(() => {
     Scene { ann, bo, cy, study, test_id, .. } = draft_study()
     on_log_scale = `{"text":"How many wells?","unit":"wells","scale":"log","answer":4000}`
@@ -128,7 +128,7 @@ test "an expert's copy has every question as an unknown, in any phase" with scen
     method = ann.put("{study}/method", `{"cutoff":0.05,"optimise":true}`).body
     asked = ann.get("{study}/questions").body
 
-    for phase in ["draft", "open", "closed"] {
+    for phase in ["open", "closed"] {
       if phase == "open" { _ = ann.post("{study}/open", "") }
       if phase == "closed" {
         for expert in [bo, cy] { _ = estimate(expert, study, bo_ranges) }
@@ -150,7 +150,7 @@ test "an expert's copy has every question as an unknown, in any phase" with scen
 
 test "an expert who is removed keeps just their copy, and can't make another" with scenarios {
   with_server(() => {
-    Scene { ann, bo, bo_id, study, .. } = draft_study()
+    Scene { ann, bo, bo_id, study, .. } = open_study()
     own = copy_study(bo, study)
     expect ann.delete("{study}/experts/{bo_id}").status() == 204
     expect bo.post("{study}/copy", titled).status() == 404
@@ -189,7 +189,13 @@ test "a copy counts towards the caller's 1,000 studies" with scenarios {
     expect refused.body == ann.post("/studies", titled).body
     expect ann.post("{others}/copy", titled).status() == 404 and ann.get("/studies").body == listed
 
+    _ = invite(bo, others, ann)
+    expect refusal(ann.post("{others}/copy", titled)) == "409 not_open"
+
     _ = invite(ann, study, bo)
+    _ = ask(ann, study, "How far did it sink?", 11.25)
+    _ = ask(ann, study, "How far will it sink?")
+    expect ann.post("{study}/open", "").status() == 200
     expect bo.post("{study}/copy", titled).status() == 201
   })
 }
