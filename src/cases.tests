@@ -1,4 +1,4 @@
-// The ticket's worked studies, through the routes. Their figures are to six places.
+// The owner's worked studies, through the routes. Their figures are to six places.
 import json
 import server/scenarios { Reply, TestClient }
 import ./scenes { ask, create_study, estimate, invite, sign_up, with_server }
@@ -65,10 +65,13 @@ fn weights(reply: Reply, at: Str = "") -> Text {
   List.filled_by(count, expert => figure(reply, "{at}scores.{expert}.weight")).join(", ")
 }
 
-fn score(reply: Reply, path: Str) -> Text {
+fn intervals(reply: Reply, path: Str) -> Text {
   names = ["up_to_low", "low_to_middle", "middle_to_high", "above_high"]
-  counts = figures(reply, "{path}.intervals", names)
-  "{counts}; {figures(reply, path, ["calibration", "information"])}"
+  figures(reply, "{path}.intervals", names)
+}
+
+fn score(reply: Reply, path: Str) -> Text {
+  "{intervals(reply, path)}; {figures(reply, path, ["calibration", "information"])}"
 }
 
 fn expect_equal_weights(results: Reply) {
@@ -218,5 +221,53 @@ test "optimising tries only the calibrations that reach the study's cutoff" with
     results = panel.ann.get("{panel.close_ten_tests(`{"cutoff":0.4,"optimise":true}`)}/results")
     expect_bo_alone(results)
     expect cutoff(results) == "0.550455, met"
+  })
+}
+
+test "a decimal answer that ties with the pooled middle doesn't change the cutoff" with scenarios {
+  with_server(() => {
+    panel = sign_up_panel()
+    study = panel.close_study(
+      `{"optimise":true}`,
+      [98.2, 25.0],
+      [
+        [(97.9, 98.0, 98.1), (10.0, 20.0, 30.0), (20.0, 40.0, 70.0)],
+        [(98.3, 98.4, 98.5), (10.0, 20.0, 30.0), (5.0, 15.0, 30.0)],
+        [(97.9, 98.0, 98.1), (10.0, 12.0, 16.0), (60.0, 80.0, 100.0)],
+      ],
+    )
+
+    (results, shifts) = (panel.ann.get("{study}/results"), panel.ann.get("{study}/shifts"))
+    expect cutoff(results) == "0.185786, met"
+    expect weights(results) == "0.500000, 0.500000, 0"
+    expect pooled(results) == "5.737101, 25.714286, 67.324415"
+    expect score(results, "pool_score").starts_with("0, 1, 1, 0; 0.935778,")
+    expect shifts.text_at("shifts.2.without.name") == "dee"
+    expect score(shifts, "shifts.2.pool_score").starts_with("0, 1, 1, 0; 0.935778,")
+  })
+}
+
+// Returns the results of a study with one test, and no method set.
+fn results_of_one_test(answer: F64, from_bo: Row, from_cy: Row) -> Reply {
+  panel = sign_up_panel()
+  sheets: List<List<Row>> = [[from_bo, (20.0, 40.0, 70.0)], [from_cy, (5.0, 15.0, 30.0)]]
+  panel.ann.get("{panel.close_study(none, [answer], sheets)}/results")
+}
+
+test "both pools tell a decimal tie from a near miss" with scenarios {
+  with_server(() => {
+    (answer, expected) = each((98.2, "0, 1, 0, 0"), (98.200000001, "0, 0, 1, 0"))
+    results = results_of_one_test(answer, (97.9, 98.1, 98.3), (98.1, 98.3, 98.5))
+    expect intervals(results, "pool_score") == expected
+    expect intervals(results, "equal_weights.pool_score") == expected
+  })
+}
+
+test "an answer can tie with a pool's value, though it's above each expert's" with scenarios {
+  with_server(() => {
+    results = results_of_one_test(98.20000000001, (97.9, 98.2, 98.5), (97.9, 98.2, 98.5))
+    for expert in 0..2 { expect intervals(results, "scores.{expert}") == "0, 0, 1, 0" }
+    expect intervals(results, "pool_score") == "0, 1, 0, 0"
+    expect intervals(results, "equal_weights.pool_score") == "0, 1, 0, 0"
   })
 }
