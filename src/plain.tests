@@ -184,8 +184,12 @@ pub fn Study.pooled(self, question: Size) -> List<F64> {
 pub fn Study.pool_score(self) -> Score {
   weights = @scores().map(score => score.weight)
   score_of(@tests().map(question => {
-    // Halving can't show that an answer equals a pooled value, but its probability can.
-    reached = probability(@rows(question), weights, @answer(question))
+    // A pooled value within 1e-12 of the answer's magnitude equals it, and so isn't below it.
+    answer = @quantities[question].answer else panic("it's a test")
+    least_equal = @position(question, answer - 1e-12 * answer.abs())
+
+    // Halving can't show that a pooled value is exactly 0, but the probability there can.
+    reached = probability(@rows(question), weights, least_equal)
     interval = levels[1..4].count(level => level + 1e-14 < reached)
     Attempt { points: blend(@rows(question), weights), interval }
   }))

@@ -127,6 +127,69 @@ test "on a log scale too, an answer that equals a pooled value is in the interva
   expect pooled_intervals(:log, answer, ranges, [0.5, 0.5]) == Tally { low_to_middle: 1 }
 }
 
+// Two experts' values, in steps from the answer. At equal weights, their pool has exactly the
+// answer as the value that the row names, which is between the intervals `below` and `above`.
+table Tie         | steps: [[Int; 3]; 2]            | below: Interval | above: Interval {
+  low             | [[-1, 17, 39], [5, 19, 29]]     | :up_to_low      | :low_to_middle
+  middle          | [[-3, -1, 1], [-1, 1, 3]]       | :low_to_middle  | :middle_to_high
+  middle_of_a_gap | [[-3, -2, -1], [1, 2, 3]]       | :low_to_middle  | :middle_to_high
+  high            | [[-39, -17, 1], [-29, -19, -5]] | :middle_to_high | :above_high
+}
+
+fn Tie.ranges(self, value_at: fn(Int) -> F64) -> List<Range> {
+  @steps.map(steps => {
+    Range { low: value_at(steps[0]), middle: value_at(steps[1]), high: value_at(steps[2]) }
+  })
+}
+
+type Digits = Int where -1_000_000_000 <= it <= 1_000_000_000
+type Step = Int where 1 <= it <= 100_000
+type Exponent = Int where -80 <= it <= 80
+
+// The float that a client's decimal is read as.
+fn decimal(digits: Int, exponent: Int) -> F64 {
+  "{digits}e{exponent}".to_float() else panic("it's a number")
+}
+
+test "a tie with any pooled value is counted below it, in any unit and from any origin" (
+  tie: Tie,
+  digits: Digits,
+  step: Step,
+  exponent: Exponent,
+) {
+  ranges = tie.ranges(steps => decimal(digits + steps * step, exponent))
+  counts = pooled_intervals(:linear, decimal(digits, exponent), ranges, [0.5, 0.5])
+  expect counts.count(tie.below) == 1
+}
+
+test "on a log scale too, a tie is counted below, in any unit and for any ratio" (
+  tie: Tie,
+  digits: Digits,
+  step: Step,
+  exponent: Exponent,
+) {
+  (answer, ratio) = (decimal(digits.abs() + 1, exponent), 1.0 + 1.0 / F64(step))
+  ranges = tie.ranges(steps => answer * ratio.pow(F64(steps)))
+  expect pooled_intervals(:log, answer, ranges, [0.5, 0.5]).count(tie.below) == 1
+}
+
+test "an answer ties with a pooled value within 1e-12 of its magnitude, and no further" {
+  (tie, scale, pooled) = (each(Tie.all), each(Scale.all), each(-98.2, 3e-90, 98.2, 7e90))
+  if not scale.allows(pooled) { return }
+
+  ranges = tie.ranges(steps => {
+    if scale == :log {
+      pooled * 1.001.powi(steps)
+    } else {
+      pooled + F64(steps) * pooled.abs() / 1e3
+    }
+  })
+
+  over = each(-1.01e-12, 0.99e-12, 1.01e-12)
+  counts = pooled_intervals(scale, pooled + over * pooled.abs(), ranges, [0.5, 0.5])
+  expect counts.count(if over > 1e-12 { tie.above } else { tie.below }) == 1
+}
+
 test "an answer that's only near a pooled value stays above it" {
   above = Tally { middle_to_high: 1 }
   pulled_down = [around(10.0, 9.0), around(2.0, 1.0)]
