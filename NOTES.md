@@ -28,13 +28,14 @@ None.
 20. A copy is made whole or not at all, even if the server crashes.
 21. Every reply that gives a study's `role` names the account that really coordinates it.
 22. An expert is never shown a draft's questions, by any route.
+23. The allowance for a tie with a pooled value changes no figure where there's no such tie, and never changes an expert's own intervals.
 
 ## Other rules
 
 - A study can have 50 experts and 200 questions, and a member can coordinate 1,000 studies.
 - A title can have 200 characters, a question 2,000 and a unit 50. A request's body can have 64 KiB.
 - A value is 0, or from 1e-100 to 1e100 in magnitude. On a log scale it has to be above 0.
-- An answer that equals one of an expert's values is in the interval below it. So one equal to `low` is a miss, and one equal to `high` isn't. The same goes for the pool's.
+- An answer that equals one of an expert's values is in the interval below it. So one equal to `low` is a miss, and one equal to `high` isn't. The same goes for the pool's, and an answer that equals several of those is below the lowest of them.
 - A wrong test answer can't be mended once the round has opened. Copy the study, and mend it in the copy.
 - Someone who isn't part of a study gets 404 for copying it, and an expert gets 409 `not_open` for copying a draft, even if they're at their limit of studies.
 - Rounding can make two pooled values equal, though an expert's never are. For the pool's information, they count as a last digit apart.

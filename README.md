@@ -91,6 +91,12 @@ It's Cooke's classical model, with global weights.
 - **The pool's score** comes from pooling each test, with the same ends as the experts had for it, and scoring those ranges as if an expert had given them.
 - **Equal weights** is a pool that weighs everyone who submitted equally, and cuts nobody. Compare the two scores to see whether weighting beat a plain average.
 
+### Ties
+
+A test answer that equals a low, a middle or a high is counted in the interval below it. An expert's values are compared with it exactly. Pooled values are rounded, so **an answer equals a pooled value if they differ by at most 1e-12 of the answer's magnitude.** That goes for all three values, on both scales, wherever a pool is scored: the results, `equal_weights`, optimising and the shifts.
+
+The rule can't tell every tie from a near miss. An answer that really is that little above a pooled value counts as equal to it. And a true tie can still be counted above, if rounding moves the pooled value further than that, as it may where the answer is tiny beside the ranges, or the pool is almost flat between two camps. The rule allows an answer of 0 no difference at all. It helps there that a pooled value is taken to be exactly the answer if it's within rounding of it, and the pool's probability at the answer is 5%, 50% or 95% to about 14 digits.
+
 ### Choosing a cutoff
 
 The coordinator chooses in the draft, and the choice is locked when the round opens, before anyone can know whom it favours.
@@ -196,6 +202,7 @@ If nobody reaches the cutoff, it's lowered to the panel's best calibration, and 
 ## What's only tested
 
 - The figures themselves. Experts' scores and pooled values are compared with numbers from a separate 40-digit version of the method, and cutoffs and the pool's score with the owner's worked studies. Generated studies go through the routes, with generated methods, and their results and shifts are compared with the plain version in src/plain.tests. On a linear scale, pooled values are checked to 12 digits against exact arithmetic, for ranges and weights of any size. Nothing has been compared with published software.
+- That an answer that ties with a pooled value is counted below it, for generated units and origins on both scales.
 - That the pool's score is finite, and that a study with no method set has the same figures as before there were cutoffs.
 - That the handlers pass on what they're sent, and reply with what they're given, and that the other valid requests are accepted.
 - That no write, and no read of another study, gives a secret away, and that no route mixes up two studies.

@@ -3,13 +3,22 @@
 import json { Json }
 import math
 import ./distributions { Distribution, Number, Probability, Scale, distributions }
-import ./ranges { Range, Value }
+import ./ranges { Interval, Range, Value }
 
 // The blend's 5th, 50th and 95th percentiles. Rounding could make two of them equal.
 pub type Pooled { pub readonly low: F64, pub readonly middle: F64, pub readonly high: F64 }
   claim @low <= @middle <= @high
 
 pub Pooled is Json
+
+// An answer that equals a value is in the interval below it. Pooled values are rounded, unlike an
+// expert's, so one equals the answer if it's within 1e-12 of the answer's magnitude.
+pub fn Pooled.interval_of(self, answer: Value) -> Interval {
+  tolerance = 1e-12 * answer.abs()
+  if answer - @low <= tolerance { return :up_to_low }
+  if answer - @middle <= tolerance { return :low_to_middle }
+  if answer - @high <= tolerance { :middle_to_high } else { :above_high }
+}
 
 // `weights` has one for each range, and they add up to 1.
 pub fn pool(scale: Scale, ranges: [Range], weights: [F64]) -> Pooled {
@@ -144,7 +153,8 @@ fn Blend.search(edit self, weights: [F64], level: Int, from: F64, to: F64) -> Nu
   width = @scale.distance(below, above)
   found = @scale.advance(nearer, gap / (short + over) * width)
 
-  // If it should equal a test's answer, a last digit less would put that in the wrong interval.
+  // Near 0, rounding can be more than `Pooled.interval_of` allows for. So a value that should equal
+  // a test's answer is given exactly that.
   if @answer is some(answer) and @scale.distance(found, answer).abs() <= 1e-12 * width {
     if is_balanced(@probabilities(answer), weights, level) { return answer }
   }

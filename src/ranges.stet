@@ -32,14 +32,9 @@ pub fn Range.interval_of(self, answer: Value) -> Interval {
   // The answer falls in this interval, and in no other.
   claim every interval: Interval { falls_in(answer, self, interval) == (interval == result) }
 
-  interval_among(@low, @middle, @high, answer)
-}
-
-// The same for a pooled range, whose values may be equal.
-pub fn interval_among(low: F64, middle: F64, high: F64, answer: Value) -> Interval {
-  if answer <= low { return :up_to_low }
-  if answer <= middle { return :low_to_middle }
-  if answer <= high { :middle_to_high } else { :above_high }
+  if answer <= @low { return :up_to_low }
+  if answer <= @middle { return :low_to_middle }
+  if answer <= @high { :middle_to_high } else { :above_high }
 }
 
 // How many test answers fell in each of one expert's intervals, or of the pool's.

@@ -3,8 +3,8 @@
 import json { Json }
 import math { pi }
 import ./distributions { Ends, Scale, distributions }
-import ./pooling { Blend, Pooled }
-import ./ranges { Attempt, Interval, Range, Tally, Value, falls_in, interval_among, tally }
+import ./pooling { Blend }
+import ./ranges { Attempt, Interval, Range, Tally, Value, falls_in, tally }
 
 // A test question, with each expert's range for it.
 pub data Test { scale: Scale, answer: Value, ranges: List<Range> }
@@ -90,9 +90,9 @@ pub fn score_pools(tests: [Test], weightings: [List<F64>]) -> List<PoolScore> {
     ends = Ends(test.scale, test.ranges, test.answer)
     var blend = Blend(test.scale, test.ranges, test.answer)
     for at, weights in weightings {
-      Pooled { low, middle, high } = blend.pooled(weights)
-      tallies[at].add(interval_among(low, middle, high, test.answer))
-      totals[at] += ends.information(low, middle, high)
+      pooled = blend.pooled(weights)
+      tallies[at].add(pooled.interval_of(test.answer))
+      totals[at] += ends.information(pooled.low, pooled.middle, pooled.high)
     }
   }
 

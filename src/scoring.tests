@@ -162,6 +162,18 @@ test "a tie with any pooled value is counted below it, in any unit and from any 
   expect counts.count(tie.below) == 1
 }
 
+test "a tie is counted below even if the answer is 0, or tiny beside the ranges" (
+  tie: Tie,
+  step: Step,
+  exponent: Exponent,
+) {
+  for digits in [0, 1, -7] {
+    ranges = tie.ranges(steps => decimal(digits + steps * step * 1_000, exponent))
+    counts = pooled_intervals(:linear, decimal(digits, exponent), ranges, [0.5, 0.5])
+    expect counts.count(tie.below) == 1
+  }
+}
+
 test "on a log scale too, a tie is counted below, in any unit and for any ratio" (
   tie: Tie,
   digits: Digits,
@@ -192,8 +204,8 @@ test "an answer ties with a pooled value within 1e-12 of its magnitude, and no f
 
 test "an answer that's only near a pooled value stays above it" {
   above = Tally { middle_to_high: 1 }
-  pulled_down = [around(10.0, 9.0), around(2.0, 1.0)]
-  expect pooled_intervals(:linear, 10.0, pulled_down, [1.0 - 1e-14, 1e-14]) == above
+  pulled_down = [around(0.0, 9.0), around(-8.0, 1.0)]
+  expect pooled_intervals(:linear, 0.0, pulled_down, [1.0 - 1e-14, 1e-14]) == above
 
   // Between these two camps, the probability is 50% to 17 digits.
   camps = [around(1.0, 1.0), around(9.0, 1.0), around(5.0, 1e18)]
