@@ -1,9 +1,10 @@
 import json
 import server/scenarios {
-  Reply, anonymous, checkpoint, count_writes_containing, run_command, send_sigterm, start,
+  Reply, TestClient, anonymous, checkpoint, count_writes_containing, power_loss, run_command,
+  send_sigterm, start,
 }
 import ./main
-import ./scenes { refusal, with_server }
+import ./scenes { create_study, refusal, with_server }
 
 const join_code = "north-jakarta-2027"
 
@@ -25,8 +26,8 @@ fn join_as(name: Str, code: Text?, encoding: Encoding = :json) -> Reply {
   anonymous().post("/join", form, :form)
 }
 
-fn log_in_as(name: Str) -> Reply {
-  anonymous().post("/login", "name={name}&password=a+long+password", :form)
+fn log_in_as(name: Str, password: Str = "a long password") -> Reply {
+  anonymous().post("/login", "name={name}&password={password.percent_encode()}", :form)
 }
 
 fn is_wrong_code(reply: Reply) -> Bool {
@@ -161,6 +162,47 @@ test "with no code set, any code that's sent is ignored" with scenarios {
     expect anonymous().post("/join", body).status() == 200
     for odd in ["", "[]", `{"name":`] {
       expect refusal(anonymous().post("/join", odd)) == "400 bad_name"
+    }
+  })
+}
+
+// ## Changing a password
+
+fn holder_of(login: Reply) -> TestClient { anonymous().with_login(login) }
+
+fn change_password(
+  member: TestClient,
+  from: Str = "a long password",
+  to: Str = "another long password",
+) -> Reply {
+  member.post("/password", json.object().put("old_password", from).put("new_password", to).finish())
+}
+
+test "a new password ends the old one, and every earlier token of that account" with scenarios {
+  with_join_code(() => {
+    (first, bo) = (holder_of(join_as("ann", join_code)), holder_of(join_as("bo", join_code)))
+    login = log_in_as("ann")
+    second = holder_of(login)
+    keyed = first.with_header("idempotency-key", "k")
+    _ = create_study(keyed)
+    listed = first.get("/studies").body
+
+    changed = change_password(second)
+    expect changed.status() == 200
+    expect changed.body == login.body.replace(login.text_at("token"), changed.text_at("token"))
+
+    for restarts in [false, true] {
+      if restarts {
+        power_loss()
+        start([])
+      }
+
+      for earlier in [first, second] { expect earlier.get("/studies").status() == 401 }
+      expect keyed.post("/studies", `{"title":"Jakarta"}`).status() == 401
+      expect holder_of(changed).get("/studies").body == listed
+      expect bo.get("/studies").status() == 200 and log_in_as("bo").status() == 200
+      expect log_in_as("ann").status() == 401
+      expect log_in_as("ann", "another long password").status() == 200
     }
   })
 }
