@@ -2,7 +2,7 @@
 
 ## Open questions
 
-None.
+1. **Should logging in be able to end an account's other tokens?** Wrong old passwords at `POST /password` are limited for the whole account. So someone with a stolen token can keep guessing, and its owner then gets 429 even with the right password. An option of `POST /login` that ended the other tokens would let the owner shut them out first. For now, README.md lists this as a limit.
 
 ## What must always hold
 
@@ -29,6 +29,7 @@ None.
 21. Every reply that gives a study's `role` names the account that really coordinates it.
 22. An expert is never shown a draft's questions, by any route.
 23. The allowance for a tie with a pooled value changes no figure where there's no such tie, and never changes an expert's own intervals.
+24. Once a password has been changed, none of that account's earlier tokens works, even after a restart. A change that's refused leaves the password and the tokens alone.
 
 ## Other rules
 
@@ -46,4 +47,6 @@ None.
 - An invitation needs no acceptance, and an expert isn't told who the others are.
 - While a join code is set, it's checked before the name and the password. A `code` that isn't text, or isn't in a body that can be read, counts as missing.
 - A join code's length is in Unicode characters, and spaces at its ends are part of it.
+- A password needs 8 characters, and can have 4,096 bytes. It can't be a very common one, or the account's name.
+- A new password is checked before the old one, so a request that has both wrong gets 400. It can be the same as the old one, and still ends the earlier tokens.
 - A member can have any free name that has no @. A coordinator should ask each expert for theirs.

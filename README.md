@@ -44,7 +44,8 @@ A study goes from `draft` to `open` to `closed`. Below, S stands for `/studies/:
 |-|-|-|-|
 | `POST /join` | anyone, with the join code if one is set | | `{name, password, code?}`, as JSON or a form. A missing or wrong code gets 403 `wrong_code`. Send the reply's `token` as a bearer token |
 | `POST /login` | anyone | | `{name, password}`. The reply has a new `token` |
-| `POST /logout` | any member | | |
+| `POST /logout` | any member | | Ends the token that's sent |
+| `POST /password` | any member | | `{old_password, new_password}`, as JSON. Ends all of the account's tokens, and replies as `POST /login` does, with a new one. A wrong old password gets 403 `bad_password`, and a new one that joining would refuse gets 400 |
 | `POST /studies` | any member | | `{title}`. The caller is its coordinator |
 | `GET /studies` | any member | | Their studies, newest first. Takes `limit`, and the last page's `next` as `from` |
 | `GET S` | coordinator, expert | | Its `id`, `title` and `phase`, the caller's `role`, and the name of its `coordinator`. Creating, copying, opening, closing and listing give the same fields |
@@ -116,6 +117,8 @@ If nobody reaches the cutoff, it's lowered to the panel's best calibration, and 
 - **A range has no least width,** as in the classical model. One needle-thin range can win an expert nearly all of the weight, even if it misses.
 - **An expert who is cut still sets the ends for the tests.** So a vast range on a test changes everyone's information, and with it the weights.
 - **Wrong join codes aren't limited.** A guesser can try thousands a second, so a random code is safe, but a phrase about the study may not be.
+- **A forgotten password can't be reset.** So if a password leaks, whoever changes it first keeps the account.
+- **Someone with a stolen token can hold up a change of password.** After ten wrong old passwords, the account gets one try every 30 s, from any address, and the rest get 429. They can keep using those up until the token expires, 30 days after its login.
 - **Accounts can't be removed.** A stranger who joined before the code was set, or while it had leaked, keeps their account and their studies.
 - **Members are trusted not to fill the server.** Everything is in memory, and one member's quotas allow 1.6 GB of questions, which nobody else can delete. By copying, that takes only about 1,200 requests. Once it's full, submissions get 507.
 - **A coordinator is trusted not to take part under a second account,** with which the answers would win them most of the weight. Nothing verifies a name, and one can look just like another.
@@ -208,5 +211,6 @@ If nobody reaches the cutoff, it's lowered to the panel's best calibration, and 
 - That no write, and no read of another study, gives a secret away, and that no route mixes up two studies.
 - That an expert can't tell who else was invited.
 - That `JOIN_CODE` sets the code, that a short or empty one stops the server, and that the code reaches no reply, log or file.
+- That a new password ends the old one and every earlier token, even with a crash, a restart, or a login or another change at the same time. That it has to meet joining's rules, and reaches no reply, log or file.
 - Crashes, disk faults, and requests that race with opening, closing, copying or removing an expert. That includes a copy's being made whole or not at all.
 - The largest study, of 50 experts and 200 questions. Its results take about 20 ms, and its shifts under a second. Optimised, with 199 tests, they take about 60 ms and 2 s. Copying it takes about 10 ms.

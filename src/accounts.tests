@@ -1,4 +1,5 @@
 import json
+import tasks
 import server/scenarios {
   Reply, TestClient, anonymous, checkpoint, count_writes_containing, power_loss, run_command,
   send_sigterm, start,
@@ -204,5 +205,124 @@ test "a new password ends the old one, and every earlier token of that account" 
       expect log_in_as("ann").status() == 401
       expect log_in_as("ann", "another long password").status() == 200
     }
+  })
+}
+
+test "a refused change leaves the password and the tokens alone" with scenarios {
+  with_server(() => {
+    (first, ann) = (holder_of(join_as("ann", none)), holder_of(log_in_as("ann")))
+    expect change_password(anonymous()).status() == 401
+    for wrong in ["a wrong password", "", "a long password "] {
+      expect refusal(change_password(ann, from: wrong)) == "403 bad_password"
+    }
+
+    for weak in ["short", "", "password", "ab".repeat(2_049)[..]] {
+      joined = anonymous().post("/join", "name=bo&password={weak}", :form)
+      expect joined.status() == 400 and refusal(change_password(ann, to: weak)) == refusal(joined)
+    }
+
+    for body in [
+      `{"new_password":"another long password"}`,
+      `{"old_password":null,"new_password":"another long password"}`,
+      `{"old_password":"a long password"}`,
+    ] {
+      expect ann.post("/password", body).status() == 400
+    }
+
+    for member in [first, ann] { expect member.get("/studies").status() == 200 }
+    expect log_in_as("ann").status() == 200
+  })
+}
+
+test "a new password that's like the account's name is refused just when joining would"
+    with scenarios {
+  name = "élodie strasse"
+  password = each(
+    name,
+    "ÉLODIE Strasse",
+    "e\u{301}lodie strasse",
+    " élodie strasse\n",
+    "\u{a0}élodie strasse",
+    "élodie  strasse",
+    "élodie straße",
+    "élodie ｓtrasse",
+    "élodie\u{200b} strasse",
+    "elodie strasse",
+    "élodie strasse 2",
+  )
+
+  with_server(() => {
+    joined = anonymous().post("/join", json.encode(Joining { name, password, code: none }))
+    changed = if joined.status() == 200 {
+      change_password(holder_of(joined), from: password, to: password)
+    } else {
+      change_password(holder_of(join_as(name, none)), to: password)
+    }
+
+    expect changed.status() == joined.status()
+    if password == name { expect refusal(changed) == "400 bad_password" }
+  })
+}
+
+test "neither password reaches a reply, the log or a file" with scenarios {
+  with_server(() => {
+    since = checkpoint()
+    ann = holder_of(join_as("ann", none)).with_header("idempotency-key", "k")
+    replies = [change_password(ann, from: "a wrong long password"), change_password(ann)]
+    expect replies.map(reply => reply.status()) == [403, 200]
+    expect not replies.any(reply => reply.contains("long password"))
+
+    send_sigterm()
+    expect since.was_logged("/password") and since.places_reached("long password").is_empty()
+    expect count_writes_containing("long password") == 0
+  })
+}
+
+test "choosing the same password again still ends the earlier tokens" with scenarios {
+  with_server(() => {
+    ann = holder_of(join_as("ann", none))
+    renewed = holder_of(change_password(ann, to: "a long password"))
+    expect ann.get("/studies").status() == 401 and renewed.get("/studies").status() == 200
+  })
+}
+
+test "a login that races with a new password gets no token that lasts" with scenarios {
+  with_server(() => {
+    ann = holder_of(join_as("ann", none))
+    replies = simulate(only: [], () => tasks.map_index(2, i => {
+      if i == 0 { change_password(ann) } else { log_in_as("ann") }
+    }))
+
+    expect holder_of(replies[0]).get("/studies").status() == 200
+    expect replies[1].status() == 401 or holder_of(replies[1]).get("/studies").status() == 401
+  })
+}
+
+test "of two new passwords that race, one wins" with scenarios {
+  with_server(() => {
+    holders = [holder_of(join_as("ann", none)), holder_of(log_in_as("ann"))]
+    replies = simulate(only: [], () => {
+      tasks.map_index(2, i => change_password(holders[i], to: "new password {i}"))
+    })
+
+    expect replies.count(reply => reply.status() == 200) == 1
+    for i, reply in replies {
+      expect holders[i].get("/studies").status() == 401
+      expect (log_in_as("ann", "new password {i}").status() == 200) == (reply.status() == 200)
+    }
+  })
+}
+
+// This runs many times, each with a different crash, power loss or disk fault.
+test "whatever fails, the password and its tokens end together or not at all" with scenarios {
+  with_server(() => {
+    holders = [holder_of(join_as("ann", none)), holder_of(log_in_as("ann"))]
+    reply = simulate(() => change_password(holders[1]))
+
+    has_changed = log_in_as("ann", "another long password").status() == 200
+    expect has_changed or reply.end is not :status(200)
+    status = if has_changed { 401 } else { 200 }
+    expect log_in_as("ann").status() == status
+    for holder in holders { expect holder.get("/studies").status() == status }
   })
 }

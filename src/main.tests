@@ -1,7 +1,8 @@
 // These tests run the real server on a simulated network, disk and clock.
+import json
 import server/access_test { Customer }
 import server/request_search
-import server/scenarios { TestClient }
+import server/scenarios { TestClient, as_user }
 import server/two_worlds
 import ./scenes {
   Scene, ask, bo_ranges, copy_study, create_study, cy_ranges, draft_study, estimate, invite,
@@ -13,9 +14,18 @@ fn add_questions(coordinator: TestClient, study: Str) {
   _ = ask(coordinator, study, "{coordinator.name}'s unknown")
 }
 
+// Returns the member with their new token. The password stays the same, so that this can be
+// repeated.
+fn renew_token(member: TestClient) -> TestClient {
+  password = "{member.name} password"
+  body = json.object().put("old_password", password).put("new_password", password).finish()
+  as_user(member.name).with_login(member.post("/password", body))
+}
+
 // The next two tests find each route by themselves, starting from the requests that this sends.
 fn set_up_customer(name: Str) -> Customer {
-  (coordinator, expert, spare) = (sign_up(name), sign_up("{name}1"), sign_up("{name}2"))
+  coordinator = renew_token(sign_up(name))
+  (expert, spare) = (sign_up("{name}1"), sign_up("{name}2"))
   study = create_study(coordinator, "{name}'s study")
   _ = invite(coordinator, study, expert)
   spare_id = invite(coordinator, study, spare)
