@@ -44,6 +44,7 @@
 - A method's `cutoff` or `optimise` can be left out, but null gets 400.
 - An invited expert who gave no ranges is left out of the scores and shifts.
 - To anyone who isn't part of a study, it gets 404, as if it didn't exist.
+- A repeated write gets its first reply exactly, so one that was kept by a release without `coordinator` lacks that field. Only the coordinator can get such a reply, and only for a day.
 - An invitation needs no acceptance, and an expert isn't told who the others are.
 - While a join code is set, it's checked before the name and the password. A `code` that isn't text, or isn't in a body that can be read, counts as missing.
 - A join code's length is in Unicode characters, and spaces at its ends are part of it.

@@ -68,9 +68,18 @@ A study goes from `draft` to `open` to `closed`. Below, S stands for `/studies/:
 | `GET S/experts/:id/estimates` | coordinator | closed | That expert's ranges |
 | `GET /healthz` | anyone | | |
 
-A refusal is `{error, message}`, with a `field` if one is at fault. A write that repeats an `idempotency-key` header gets the first reply, for a day, even if its study has been deleted.
+A refusal is `{error, message}`, with a `field` if one is at fault.
 
 **Experts: before you submit, check the study's id with its coordinator.** Anyone can make a study with the same title, and one name can look just like another. Whoever coordinates it can read your ranges once they close it.
+
+### Repeating a request
+
+**Only a write to `/studies`, or a path below it, that succeeded gets its first reply again.** The same member has to send the same `idempotency-key` header, method, path and body, within a day. It isn't done again, and gets that reply even if its study has been deleted.
+
+- **A write that was refused runs again,** and may then succeed. So a close that got 409 `too_few_experts` can later close the study for good, under the same key.
+- **Joining, logging in, logging out and changing a password always run again.** A repeated join gets 409 `taken`, and a login gets a new token. The other two get 401, since their token has ended. If the reply to a change of password is lost, try logging in with the new one.
+- A different write to a study under a used key gets 409 `key_reused`.
+- Once the server's memory is half full, it doesn't keep a reply of over 2,000 bytes. A repeat of that write gets 409 `already_done`.
 
 ### Copying a study
 
@@ -212,5 +221,6 @@ If nobody reaches the cutoff, it's lowered to the panel's best calibration, and 
 - That an expert can't tell who else was invited.
 - That `JOIN_CODE` sets the code, that a short or empty one stops the server, and that the code reaches no reply, log or file.
 - That a new password ends the old one and every earlier token, even with a crash, a restart, or a login or another change at the same time. That it has to meet joining's rules, and reaches no reply, log or file.
+- Which repeated requests get their first reply again, on a server that has memory to spare.
 - Crashes, disk faults, and requests that race with opening, closing, copying or removing an expert. That includes a copy's being made whole or not at all.
 - The largest study, of 50 experts and 200 questions. Its results take about 20 ms, and its shifts under a second. Optimised, with 199 tests, they take about 60 ms and 2 s. Copying it takes about 10 ms.
