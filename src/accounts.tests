@@ -5,7 +5,7 @@ import server/scenarios {
   send_sigterm, start,
 }
 import ./main
-import ./scenes { create_study, refusal, with_server }
+import ./scenes { create_study, refusal, with_key, with_server }
 
 const join_code = "north-jakarta-2027"
 
@@ -97,7 +97,7 @@ test "the code reaches no reply, log or file" with scenarios {
     since = checkpoint()
     start([])
     form = "name=eli&password=a+long+password"
-    repeating = anonymous().with_header("idempotency-key", "k")
+    repeating = with_key(anonymous())
     replies = [
       join_as("dee", join_code),
       join_as("dee", join_code),
@@ -184,7 +184,7 @@ test "a new password ends the old one, and every earlier token of that account" 
     (first, bo) = (holder_of(join_as("ann", join_code)), holder_of(join_as("bo", join_code)))
     login = log_in_as("ann")
     second = holder_of(login)
-    keyed = first.with_header("idempotency-key", "k")
+    keyed = with_key(first)
     _ = create_study(keyed)
     listed = first.get("/studies").body
 
@@ -267,7 +267,7 @@ test "a new password that's like the account's name is refused just when joining
 test "neither password reaches a reply, the log or a file" with scenarios {
   with_server(() => {
     since = checkpoint()
-    ann = holder_of(join_as("ann", none)).with_header("idempotency-key", "k")
+    ann = with_key(holder_of(join_as("ann", none)))
     replies = [change_password(ann, from: "a wrong long password"), change_password(ann)]
     expect replies.map(reply => reply.status()) == [403, 200]
     expect not replies.any(reply => reply.contains("long password"))

@@ -1,6 +1,6 @@
 // The owner's worked studies, through the routes. Their figures are to six places.
-import json
 import server/scenarios { Reply, TestClient }
+import ./figures { cutoff, figure, intervals, pooled, score, weights }
 import ./scenes { ask, create_study, estimate, invite, sign_up, with_server }
 
 type Row = (F64, F64, F64)
@@ -38,40 +38,6 @@ fn Panel.close_ten_tests(self, method: Str?, from_eli: Row = (60.0, 80.0, 100.0)
       List.filled(10, (40.0, 41.0, 42.0)) + [from_eli],
     ],
   )
-}
-
-// A whole number has no places, so "0" is exactly 0.
-fn figure(reply: Reply, path: Str) -> Text {
-  value = json.decode<F64>(reply.json_at(path))
-  if value == value.round() { "{value}" } else { value.to_fixed(6) }
-}
-
-fn figures(reply: Reply, path: Str, names: [Str]) -> Text {
-  names.map(name => figure(reply, "{path}.{name}")).join(", ")
-}
-
-// Here and below, `at` is where a report starts in the reply, as in "shifts.0.".
-fn pooled(reply: Reply, at: Str = "") -> Text {
-  figures(reply, "{at}estimates.0.pooled", ["low", "middle", "high"])
-}
-
-fn cutoff(reply: Reply, at: Str = "") -> Text {
-  is_met = json.decode<Bool>(reply.json_at("{at}cutoff_met"))
-  "{figure(reply, "{at}cutoff_used")}, {if is_met { "met" } else { "lowered" }}"
-}
-
-fn weights(reply: Reply, at: Str = "") -> Text {
-  count = reply.int_at("{at}scores.size")
-  List.filled_by(count, expert => figure(reply, "{at}scores.{expert}.weight")).join(", ")
-}
-
-fn intervals(reply: Reply, path: Str) -> Text {
-  names = ["up_to_low", "low_to_middle", "middle_to_high", "above_high"]
-  figures(reply, "{path}.intervals", names)
-}
-
-fn score(reply: Reply, path: Str) -> Text {
-  "{intervals(reply, path)}; {figures(reply, path, ["calibration", "information"])}"
 }
 
 fn expect_equal_weights(results: Reply) {

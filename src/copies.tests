@@ -1,10 +1,11 @@
 // Copying a study, through the routes. Figures are to six places.
 import json
 import tasks
-import server/scenarios { Reply, TestClient, anonymous, kill, move_clock, start, stored_rows }
+import server/scenarios { TestClient, anonymous, kill, move_clock, start, stored_rows }
+import ./figures { pooled, weights }
 import ./scenes {
   Scene, ask, bo_ranges, copy_study, create_study, draft_study, estimate, estimates_body, invite,
-  open_study, refusal, sign_up, with_server,
+  open_study, refusal, sign_up, with_key, with_server,
 }
 
 const titled = `{"title":"Second try"}`
@@ -32,10 +33,6 @@ fn mistyped_study() -> Scene {
 // The study's summary, and then each of these parts of it.
 fn read_parts(reader: TestClient, study: Str, parts: [Str]) -> List<Text> {
   [reader.get(study).body] + parts.map(part => reader.get("{study}/{part}").body)
-}
-
-fn figures(reply: Reply, paths: [Str]) -> Text {
-  paths.map(path => json.decode<F64>(reply.json_at(path)).to_fixed(6)).join(", ")
 }
 
 test "a copy is a new draft with the same method and questions, and no panel" with scenarios {
@@ -82,11 +79,9 @@ test "a wrong answer is mended in a copy, and neither study reaches the other" w
     // The copy outlasts its original.
     expect ann.delete(study).status() == 204 and ann.post("{second}/close", "").status() == 200
     results = ann.get("{second}/results")
-    expect figures(results, ["scores.0.weight", "scores.1.weight"]) == "0.902908, 0.097092"
+    expect weights(results) == "0.902908, 0.097092"
     expect results.text_at("estimates.0.question") == unknown_id
-    expect figures(results, [
-      "estimates.0.pooled.low", "estimates.0.pooled.middle", "estimates.0.pooled.high",
-    ]) == "9.868936, 37.809217, 69.694021"
+    expect pooled(results) == "9.868936, 37.809217, 69.694021"
 
     // A closed study can be copied, and stays as it was.
     parts: [Str] = ["method", "questions", "results", "shifts"]
@@ -245,7 +240,7 @@ test "whatever fails, a copy is made whole or not at all, and once for each key"
     Scene { ann, study, .. } = mistyped_study()
     parts: [Str] = ["method", "questions"]
     original = read_parts(ann, study, parts)
-    keyed = ann.with_header("idempotency-key", "k")
+    keyed = with_key(ann)
     reply = simulate(() => keyed.post("{study}/copy", titled))
 
     listed = ann.get("/studies")

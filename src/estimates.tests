@@ -1,8 +1,8 @@
 import tasks
 import server/scenarios
 import ./scenes {
-  Scene, ask, bo_ranges, cy_ranges, draft_study, estimate, estimates_body, invite, open_study,
-  refusal, with_server,
+  Scene, bo_ranges, cy_ranges, draft_study, estimate, estimates_body, invite, open_study, refusal,
+  with_server,
 }
 
 test "an expert can read back and replace their ranges" with scenarios {

@@ -2,11 +2,7 @@
 import server/scenarios { TestClient, anonymous, wait }
 import ./scenes {
   Scene, bo_ranges, create_study, cy_ranges, draft_study, estimate, estimates_body, open_study,
-  refusal, sign_up, with_server,
-}
-
-fn with_key(client: TestClient, key: Str = "k") -> TestClient {
-  client.with_header("idempotency-key", key)
+  refusal, sign_up, with_key, with_server,
 }
 
 test "a refused write runs again under its key, until it succeeds" with scenarios {

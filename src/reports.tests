@@ -2,21 +2,12 @@ import tasks
 import server/scenarios { Reply, TestClient, power_loss, start }
 import ./cutoffs { Method }
 import ./distributions { Scale }
+import ./figures { is_near, pooled, weights }
 import ./plain
 import ./ranges { Range }
 import ./scenes {
   Scene, answered_study, ask, bo_ranges, closed_study, create_study, cy_ranges, draft_study,
   estimate, estimates_body, invite, open_study, refusal, sign_up, with_server,
-}
-
-fn is_near(reply: Reply, path: Str, expected: F64) -> Bool {
-  reply.json_at(path).to_float() is some(found) and found.is_near(expected, 1e-9)
-}
-
-fn six_places(reply: Reply, path: Str) -> Text { json.decode<F64>(reply.json_at(path)).to_fixed(6) }
-
-fn first_pooled(results: Reply) -> Text {
-  ["low", "middle", "high"].map(name => six_places(results, "estimates.0.pooled.{name}")).join(", ")
 }
 
 // The figures come from the same reference as those in panel.tests.
@@ -51,9 +42,8 @@ test "README's example gives its results to the coordinator alone" with scenario
     expect ann.post("{study}/close", "").status() == 200
 
     results = ann.get("{study}/results")
-    expect six_places(results, "scores.0.weight") == "0.902908"
-    expect six_places(results, "scores.1.weight") == "0.097092"
-    expect first_pooled(results) == "9.868936, 37.809217, 69.694021"
+    expect weights(results) == "0.902908, 0.097092"
+    expect pooled(results) == "9.868936, 37.809217, 69.694021"
 
     for expert in [bo, cy] {
       expect refusal(expert.get("{study}/results")) == "403 not_coordinator"
@@ -142,7 +132,7 @@ test "an expert isn't shown a pooled range that is another's sealed one" with sc
     expect estimate(cy, study, [(1.0, 3.0, 9.0); 11]).status() == 200
     expect ann.post("{study}/close", "").status() == 200
 
-    expect first_pooled(ann.get("{study}/results")) == "20.000000, 40.000000, 70.000000"
+    expect pooled(ann.get("{study}/results")) == "20.000000, 40.000000, 70.000000"
     expect refusal(cy.get("{study}/results")) == "403 not_coordinator"
   })
 }

@@ -10,6 +10,10 @@ pub fn sign_up(name: Str) -> TestClient {
   as_user(name).with_login(anonymous().post("/join", "name={name}&password={name}+password", :form))
 }
 
+pub fn with_key(client: TestClient, key: Str = "k") -> TestClient {
+  client.with_header("idempotency-key", key)
+}
+
 // A refusal's status and code, as in "409 closed".
 pub fn refusal(reply: Reply) -> Text { "{reply.status()} {reply.text_at("error")}" }
 

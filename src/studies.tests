@@ -2,12 +2,12 @@ import tasks
 import server/scenarios { anonymous, kill, start }
 import ./scenes {
   Scene, answered_study, ask, bo_ranges, copy_study, create_study, draft_study, estimate, invite,
-  open_study, refusal, sign_up, with_server,
+  open_study, refusal, sign_up, with_key, with_server,
 }
 
 test "a new study is a draft, and is saved once for each idempotency key" with scenarios {
   with_server(() => {
-    ann = sign_up("ann").with_header("idempotency-key", "k")
+    ann = with_key(sign_up("ann"))
     created = ann.post("/studies", `{"title":"Jakarta"}`)
     expect created.status() == 201 and created.text_at("phase") == "draft"
 
