@@ -1,43 +1,28 @@
 // The owner's worked studies, through the routes. Their figures are to six places.
-import server/scenarios { Reply, TestClient }
+import server/scenarios { Reply }
 import ./figures { cutoff, figure, intervals, pooled, score, weights }
-import ./scenes { ask, create_study, estimate, invite, sign_up, with_server }
+import ./scenes { NewQuestion, Plan, Row, new_plan, with_server }
 
-type Row = (F64, F64, F64)
-data Panel { ann: TestClient, experts: List<TestClient> }
-
-fn sign_up_panel() -> Panel {
-  Panel { ann: sign_up("ann"), experts: ["bo", "cy", "dee", "eli"].map(name => sign_up(name)) }
+// A test for each answer, and then one unknown.
+fn plan_for(method: Text?, answers: [F64], experts: [Str] = ["bo", "cy"]) -> Plan {
+  tests = answers.map(answer => NewQuestion { text: "How far did it sink?", answer })
+  unknown = NewQuestion { text: "How far will it sink?" }
+  Plan { ..new_plan(experts), method, questions: tests + [unknown] }
 }
 
-// Closes a study with a test for each answer, and then one unknown. Returns its path.
-fn Panel.close_study(self, method: Str?, answers: [F64], sheets: [List<Row>]) -> Text {
-  study = create_study(@ann)
-  if method is some(body) { expect @ann.put("{study}/method", body).status() == 200 }
-  for answer in answers { _ = ask(@ann, study, "How far did it sink?", answer) }
-  _ = ask(@ann, study, "How far will it sink?")
-  expect @ann.post("{study}/open", "").status() == 200
-  for at, rows in sheets {
-    _ = invite(@ann, study, @experts[at])
-    expect estimate(@experts[at], study, rows).status() == 200
-  }
-
-  expect @ann.post("{study}/close", "").status() == 200
-  study
+fn ten_tests(method: Text?) -> Plan {
+  answers = [4.0, 11.0, 13.0, 16.0, 19.0, 22.0, 24.0, 27.0, 29.0, 36.0]
+  plan_for(method, answers, ["bo", "cy", "dee", "eli"])
 }
 
-// Bo and Cy are well calibrated, Dee is poorly, and Eli misses every test.
-fn Panel.close_ten_tests(self, method: Str?, from_eli: Row = (60.0, 80.0, 100.0)) -> Text {
-  @close_study(
-    method,
-    [4.0, 11.0, 13.0, 16.0, 19.0, 22.0, 24.0, 27.0, 29.0, 36.0],
-    [
-      List.filled(10, (0.0, 20.0, 40.0)) + [(20.0, 40.0, 70.0)],
-      List.filled(10, (9.0, 17.0, 28.0)) + [(25.0, 35.0, 50.0)],
-      List.filled(10, (18.0, 25.0, 42.0)) + [(5.0, 15.0, 30.0)],
-      List.filled(10, (40.0, 41.0, 42.0)) + [from_eli],
-    ],
-  )
+// On the ten tests, Bo and Cy are well calibrated, Dee is poorly, and Eli misses every one.
+fn four_sheets(from_eli: Row = (60.0, 80.0, 100.0)) -> List<List<Row>> {
+  [
+    List.filled(10, (0.0, 20.0, 40.0)) + [(20.0, 40.0, 70.0)],
+    List.filled(10, (9.0, 17.0, 28.0)) + [(25.0, 35.0, 50.0)],
+    List.filled(10, (18.0, 25.0, 42.0)) + [(5.0, 15.0, 30.0)],
+    List.filled(10, (40.0, 41.0, 42.0)) + [from_eli],
+  ]
 }
 
 fn expect_equal_weights(results: Reply) {
@@ -47,10 +32,9 @@ fn expect_equal_weights(results: Reply) {
 
 test "with no method set, the pool is as it was, and has a score" with scenarios {
   with_server(() => {
-    panel = sign_up_panel()
-    study = panel.close_ten_tests(none)
-    expect panel.ann.get("{study}/method").body == `{"cutoff":0,"optimise":false}`
-    results = panel.ann.get("{study}/results")
+    study = ten_tests(none).closed(four_sheets())
+    expect study.get("method").body == `{"cutoff":0,"optimise":false}`
+    results = study.get("results")
     expect score(results, "scores.0") == "0, 5, 5, 0; 0.550455, 0.042620"
     expect score(results, "scores.1") == "1, 3, 4, 2; 0.313518, 0.612878"
     expect score(results, "scores.2") == "4, 3, 3, 0; 0.008214, 0.524397"
@@ -65,9 +49,8 @@ test "with no method set, the pool is as it was, and has a score" with scenarios
 // These are what the last release without cutoffs replied. Its studies are read with no method set.
 test "with no method set, the figures are the same as ever, to their last digit" with scenarios {
   with_server(() => {
-    panel = sign_up_panel()
-    study = panel.close_ten_tests(none)
-    (results, shifts) = (panel.ann.get("{study}/results"), panel.ann.get("{study}/shifts"))
+    study = ten_tests(none).closed(four_sheets())
+    (results, shifts) = (study.get("results"), study.get("shifts"))
     expect List.filled_by(4, expert => results.json_at("scores.{expert}.weight")) == [
       "0.10667944368743053", "0.8737335097750469", "0.019587046530161734", "7.360746081080687e-12",
     ]
@@ -80,16 +63,15 @@ test "with no method set, the figures are the same as ever, to their last digit"
 
 test "an expert below the cutoff has no weight, and sets no ends for an unknown" with scenarios {
   with_server(() => {
-    panel = sign_up_panel()
-    results = panel.ann.get("{panel.close_ten_tests(`{"cutoff":0.005}`)}/results")
+    plan = ten_tests(`{"cutoff":0.005}`)
+    results = plan.closed(four_sheets()).get("results")
     expect weights(results) == "0.106679, 0.873734, 0.019587, 0"
     expect score(results, "scores.3") == "10, 0, 0, 0; 0.000000, 2.640571"
     expect results.json_at("cutoff_used") == "0.005" and results.json_at("cutoff_met") == "true"
     expect pooled(results) == "18.587320, 35.107635, 59.658860"
     expect_equal_weights(results)
 
-    study = panel.close_ten_tests(`{"cutoff":0.005}`, from_eli: (1e15, 2e15, 3e15))
-    vast = panel.ann.get("{study}/results")
+    vast = plan.closed(four_sheets(from_eli: (1e15, 2e15, 3e15))).get("results")
     expect pooled(vast, "equal_weights.") != pooled(results, "equal_weights.")
     expect all_but_equal_estimate(vast) == all_but_equal_estimate(results)
   })
@@ -110,9 +92,8 @@ fn expect_bo_alone(results: Reply) {
 
 test "a cutoff that keeps one expert is lowered without them" with scenarios {
   with_server(() => {
-    panel = sign_up_panel()
-    study = panel.close_ten_tests(`{"cutoff":0.4}`)
-    (results, shifts) = (panel.ann.get("{study}/results"), panel.ann.get("{study}/shifts"))
+    study = ten_tests(`{"cutoff":0.4}`).closed(four_sheets())
+    (results, shifts) = (study.get("results"), study.get("shifts"))
     expect_bo_alone(results)
     expect cutoff(results) == "0.400000, met"
 
@@ -124,9 +105,8 @@ test "a cutoff that keeps one expert is lowered without them" with scenarios {
 
 test "a cutoff that nobody reaches is lowered to the best calibration" with scenarios {
   with_server(() => {
-    panel = sign_up_panel()
     method = each(`{"cutoff":0.6}`, `{"cutoff":0.6,"optimise":true}`)
-    results = panel.ann.get("{panel.close_ten_tests(method)}/results")
+    results = ten_tests(method).closed(four_sheets()).get("results")
     expect_bo_alone(results)
     expect cutoff(results) == "0.550455, lowered"
   })
@@ -134,14 +114,13 @@ test "a cutoff that nobody reaches is lowered to the best calibration" with scen
 
 test "experts whose calibrations differ only by rounding are kept together" with scenarios {
   with_server(() => {
-    panel = sign_up_panel()
     from_bo = List.filled(4, (0.0, 10.0, 20.0)) + [(20.0, 40.0, 70.0)]
     from_cy = List.filled(2, (26.0, 30.0, 40.0))
       + [(10.0, 20.0, 30.0), (20.0, 30.0, 40.0), (5.0, 15.0, 30.0)]
     method = each(`{"cutoff":0.5}`, `{"cutoff":0.5,"optimise":true}`)
-    study = panel.close_study(method, [5.0, 15.0, 25.0, 25.0], [from_bo, from_cy])
+    study = plan_for(method, [5.0, 15.0, 25.0, 25.0]).closed([from_bo, from_cy])
 
-    results = panel.ann.get("{study}/results")
+    results = study.get("results")
     expect score(results, "scores.0").starts_with("0, 1, 1, 2; 0.076524,")
     expect score(results, "scores.1").starts_with("2, 1, 1, 0; 0.076524,")
     expect cutoff(results) == "0.076524, lowered"
@@ -153,22 +132,21 @@ test "experts whose calibrations differ only by rounding are kept together" with
 
 test "optimising uses the cutoff with the best pool, and doesn't tell the experts" with scenarios {
   with_server(() => {
-    panel = sign_up_panel()
-    study = panel.close_ten_tests(`{"optimise":true}`)
-    results = panel.ann.get("{study}/results")
+    plan = ten_tests(`{"optimise":true}`)
+    study = plan.closed(four_sheets())
+    results = study.get("results")
     expect cutoff(results) == "0.313518, met"
     expect weights(results) == "0.108811, 0.891189, 0, 0"
     expect pooled(results) == "23.226988, 35.419450, 59.560065"
     expect score(results, "pool_score") == "1, 3, 5, 1; 0.707082, 0.277484"
     expect_equal_weights(results)
-    expect panel.experts[1].get("{study}/method").body == `{"cutoff":0,"optimise":true}`
+    expect plan.experts[1].get("{study.path}/method").body == `{"cutoff":0,"optimise":true}`
   })
 }
 
 test "optimising starts again without each expert, so one who was cut comes back" with scenarios {
   with_server(() => {
-    panel = sign_up_panel()
-    shifts = panel.ann.get("{panel.close_ten_tests(`{"optimise":true}`)}/shifts")
+    shifts = ten_tests(`{"optimise":true}`).closed(four_sheets()).get("shifts")
     expect shifts.text_at("shifts.0.without.name") == "bo"
     expect cutoff(shifts, "shifts.0.") == "0.008214, met"
     expect weights(shifts, "shifts.0.") == "0.980901, 0.019099, 0"
@@ -183,8 +161,7 @@ test "optimising starts again without each expert, so one who was cut comes back
 
 test "optimising tries only the calibrations that reach the study's cutoff" with scenarios {
   with_server(() => {
-    panel = sign_up_panel()
-    results = panel.ann.get("{panel.close_ten_tests(`{"cutoff":0.4,"optimise":true}`)}/results")
+    results = ten_tests(`{"cutoff":0.4,"optimise":true}`).closed(four_sheets()).get("results")
     expect_bo_alone(results)
     expect cutoff(results) == "0.550455, met"
   })
@@ -192,18 +169,13 @@ test "optimising tries only the calibrations that reach the study's cutoff" with
 
 test "a decimal answer that ties with the pooled middle doesn't change the cutoff" with scenarios {
   with_server(() => {
-    panel = sign_up_panel()
-    study = panel.close_study(
-      `{"optimise":true}`,
-      [98.2, 25.0],
-      [
-        [(97.9, 98.0, 98.1), (10.0, 20.0, 30.0), (20.0, 40.0, 70.0)],
-        [(98.3, 98.4, 98.5), (10.0, 20.0, 30.0), (5.0, 15.0, 30.0)],
-        [(97.9, 98.0, 98.1), (10.0, 12.0, 16.0), (60.0, 80.0, 100.0)],
-      ],
-    )
+    study = plan_for(`{"optimise":true}`, [98.2, 25.0], ["bo", "cy", "dee"]).closed([
+      [(97.9, 98.0, 98.1), (10.0, 20.0, 30.0), (20.0, 40.0, 70.0)],
+      [(98.3, 98.4, 98.5), (10.0, 20.0, 30.0), (5.0, 15.0, 30.0)],
+      [(97.9, 98.0, 98.1), (10.0, 12.0, 16.0), (60.0, 80.0, 100.0)],
+    ])
 
-    (results, shifts) = (panel.ann.get("{study}/results"), panel.ann.get("{study}/shifts"))
+    (results, shifts) = (study.get("results"), study.get("shifts"))
     expect cutoff(results) == "0.185786, met"
     expect weights(results) == "0.500000, 0.500000, 0"
     expect pooled(results) == "5.737101, 25.714286, 67.324415"
@@ -215,9 +187,8 @@ test "a decimal answer that ties with the pooled middle doesn't change the cutof
 
 // Returns the results of a study with one test, and no method set.
 fn results_of_one_test(answer: F64, from_bo: Row, from_cy: Row) -> Reply {
-  panel = sign_up_panel()
   sheets: List<List<Row>> = [[from_bo, (20.0, 40.0, 70.0)], [from_cy, (5.0, 15.0, 30.0)]]
-  panel.ann.get("{panel.close_study(none, [answer], sheets)}/results")
+  plan_for(none, [answer]).closed(sheets).get("results")
 }
 
 test "both pools tell a decimal tie from a near miss" with scenarios {

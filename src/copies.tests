@@ -4,8 +4,8 @@ import tasks
 import server/scenarios { TestClient, anonymous, kill, move_clock, start, stored_rows }
 import ./figures { pooled, weights }
 import ./scenes {
-  Scene, ask, bo_ranges, copy_study, create_study, draft_study, estimate, estimates_body, invite,
-  open_study, refusal, sign_up, with_key, with_server,
+  Scene, ask, bo_ranges, close_round, copy_study, create_study, draft_study, estimate,
+  estimates_body, invite, open_round, open_study, refusal, sign_up, with_key, with_server,
 }
 
 const titled = `{"title":"Second try"}`
@@ -24,7 +24,7 @@ fn mistyped_study() -> Scene {
     expect ann.put("{study}/{part}", body).status() == 200
   }
 
-  expect ann.post("{study}/open", "").status() == 200
+  open_round(ann, study)
   expect estimate(bo, study, from_bo).status() == 200
   expect estimate(cy, study, from_cy).status() == 200
   scene
@@ -67,7 +67,7 @@ test "a wrong answer is mended in a copy, and neither study reaches the other" w
     expect ann.get("{study}/questions").json_at("questions.0.answer") == "112.5"
 
     for expert in [bo, cy] { _ = invite(ann, second, expert) }
-    expect ann.post("{second}/open", "").status() == 200
+    open_round(ann, second)
     for at in 0..2 {
       expect ann.get("{second}/experts").json_at("experts.{at}.has_submitted") == "false"
     }
@@ -107,7 +107,7 @@ test "an expert can't copy a study until it opens" with scenarios {
     expect sign_up("di").post("{study}/copy", titled).status() == 404
     expect ann.post("{study}/copy", titled).status() == 201
 
-    expect ann.post("{study}/open", "").status() == 200
+    open_round(ann, study)
     created = bo.post("{study}/copy", titled)
     copied = bo.get("/studies/{created.text_at("id")}/questions")
     expect created.status() == 201 and copied.int_at("questions.size") == 2
@@ -124,10 +124,10 @@ test "an expert's copy has every question as an unknown, even after closing" wit
     asked = ann.get("{study}/questions").body
 
     for phase in ["open", "closed"] {
-      if phase == "open" { _ = ann.post("{study}/open", "") }
+      if phase == "open" { open_round(ann, study) }
       if phase == "closed" {
         for expert in [bo, cy] { _ = estimate(expert, study, bo_ranges) }
-        _ = ann.post("{study}/close", "")
+        close_round(ann, study)
       }
 
       own = copy_study(bo, study)
@@ -137,7 +137,7 @@ test "an expert's copy has every question as an unknown, even after closing" wit
       expect refusal(bo.post("{own}/open", "")) == "409 no_test_question"
 
       expect bo.put("{own}/questions/{test_id}", `{"text":"How many?","answer":7}`).status() == 200
-      expect bo.post("{own}/open", "").status() == 200
+      open_round(bo, own)
       expect ann.get("{study}/questions").body == asked
     }
   })
@@ -190,7 +190,7 @@ test "a copy counts towards the caller's 1,000 studies" with scenarios {
     _ = invite(ann, study, bo)
     _ = ask(ann, study, "How far did it sink?", 11.25)
     _ = ask(ann, study, "How far will it sink?")
-    expect ann.post("{study}/open", "").status() == 200
+    open_round(ann, study)
     expect bo.post("{study}/copy", titled).status() == 201
   })
 }

@@ -1,8 +1,8 @@
 import tasks
 import server/scenarios
 import ./scenes {
-  Scene, bo_ranges, cy_ranges, draft_study, estimate, estimates_body, invite, open_study, refusal,
-  with_server,
+  Scene, bo_ranges, cy_ranges, draft_study, estimate, estimates_body, invite, open_round,
+  open_study, refusal, with_server,
 }
 
 test "an expert can read back and replace their ranges" with scenarios {
@@ -46,7 +46,7 @@ test "only an expert submits, and only once the round opens" with scenarios {
     Scene { ann, bo, study, .. } = draft_study()
     body = estimates_body(ann, study, bo_ranges)
     expect refusal(bo.put("{study}/estimates", body)) == "409 not_open"
-    _ = ann.post("{study}/open", "")
+    open_round(ann, study)
     expect refusal(ann.put("{study}/estimates", body)) == "403 not_expert"
   })
 }
@@ -55,7 +55,7 @@ test "a submission needs one good range for each question, or nothing is saved" 
   with_server(() => {
     Scene { ann, bo, study, test_id, unknown_id, .. } = draft_study()
     _ = ann.put("{study}/questions/{unknown_id}", `{"text":"How many wells?","scale":"log"}`)
-    _ = ann.post("{study}/open", "")
+    open_round(ann, study)
     saved = estimate(bo, study, bo_ranges).body
 
     (ranges, field) = each(

@@ -1,5 +1,8 @@
 import server/scenarios { anonymous }
-import ./scenes { create_study, invite, refusal, sign_up, with_server }
+import ./scenes {
+  Scene, answered_study, bo_ranges, close_round, create_study, estimate, invite, refusal, sign_up,
+  with_server,
+}
 
 test "an expert is part of a study from being invited until being removed" with scenarios {
   with_server(() => {
@@ -12,6 +15,20 @@ test "an expert is part of a study from being invited until being removed" with 
     expect ann.delete("{study}/experts/{bo_id}").status() == 204
     expect ann.delete("{study}/experts/{bo_id}").status() == 404
     expect bo.get(study).status() == 404 and bo.get("/studies").int_at("studies.size") == 0
+  })
+}
+
+test "an expert who is invited once the round has opened is scored like the rest" with scenarios {
+  with_server(() => {
+    Scene { ann, study, .. } = answered_study()
+    di = sign_up("di")
+    di_id = invite(ann, study, di)
+    expect estimate(di, study, bo_ranges).status() == 200
+    close_round(ann, study)
+
+    results = ann.get("{study}/results")
+    expect results.text_at("scores.2.expert.id") == di_id
+    expect results.json_at("scores.2.weight") == results.json_at("scores.0.weight")
   })
 }
 

@@ -5,13 +5,8 @@ import server/request_search
 import server/scenarios { TestClient, as_user }
 import server/two_worlds
 import ./scenes {
-  Scene, ask, bo_ranges, copy_study, create_study, cy_ranges, draft_study, estimate, invite,
-  open_study, refusal, sign_up, with_server,
-}
-
-fn add_questions(coordinator: TestClient, study: Str) {
-  _ = ask(coordinator, study, "{coordinator.name}'s test", 11.25)
-  _ = ask(coordinator, study, "{coordinator.name}'s unknown")
+  NewQuestion, Plan, Scene, ask, bo_ranges, close_round, copy_study, cy_ranges, draft_study,
+  estimate, invite, open_round, open_study, refusal, sign_up, with_server,
 }
 
 // Returns the member with their new token. The password stays the same, so that this can be
@@ -25,32 +20,34 @@ fn renew_token(member: TestClient) -> TestClient {
 // The next two tests find each route by themselves, starting from the requests that this sends.
 fn set_up_customer(name: Str) -> Customer {
   coordinator = renew_token(sign_up(name))
-  (expert, spare) = (sign_up("{name}1"), sign_up("{name}2"))
-  study = create_study(coordinator, "{name}'s study")
-  _ = invite(coordinator, study, expert)
-  spare_id = invite(coordinator, study, spare)
-  add_questions(coordinator, study)
+  (expert, spare, other) = (sign_up("{name}1"), sign_up("{name}2"), sign_up("{name}3"))
+  questions: List<NewQuestion> = [
+    NewQuestion { text: "{name}'s test", answer: 11.25 },
+    NewQuestion { text: "{name}'s unknown" },
+  ]
 
   // There's a study in each phase, so that every route has one that it works on.
-  other = sign_up("{name}3")
+  draft = Plan { coordinator, experts: [expert, spare], title: "{name}'s study", questions }.draft()
   for phase in ["open", "closed"] {
-    running = create_study(coordinator, "{name}'s {phase} study")
-    add_questions(coordinator, running)
-    expect coordinator.post("{running}/open", "").status() == 200
-    for member in [expert, other] {
-      id = invite(coordinator, running, member)
-      expect estimate(member, running, bo_ranges).status() == 200
-      expect member.get("{running}/experts/{id}/estimates").status() == 200
+    plan = Plan {
+      coordinator,
+      experts: [expert, other],
+      title: "{name}'s {phase} study",
+      questions,
     }
 
-    if phase == "closed" {
-      expect coordinator.post("{running}/close", "").status() == 200
+    study = plan.answered([bo_ranges, bo_ranges])
+    for at, id in study.expert_ids {
+      expect plan.experts[at].get("{study.path}/experts/{id}/estimates").status() == 200
     }
+
+    if phase == "closed" { close_round(coordinator, study.path) }
   }
 
+  spares_place = "{draft.path}/experts/{draft.expert_ids[1]}"
   Customer {
     people: [coordinator, expert],
-    leavers: [(spare, coordinator.new_request("DELETE", "{study}/experts/{spare_id}", ""))],
+    leavers: [(spare, coordinator.new_request("DELETE", spares_place, ""))],
   }
 }
 
@@ -119,7 +116,7 @@ test "an expert can't tell which questions are tests while the round is open" wi
       () => ann.put(path, `{"text":"How deep?"}`),
     )
 
-    expect ann.post("{study}/open", "").status() == 200
+    open_round(ann, study)
     expect estimate(bo, study, [(1.0, 2.0, 3.0); 3]).status() == 200
     try_refused_writes(bo, study, id)
     try_own_copy(bo, study)
@@ -146,7 +143,7 @@ test "after closing, an expert can't tell a question's answer, or if it had one"
       () => ann.put(path, other),
     )
 
-    expect ann.post("{study}/open", "").status() == 200
+    open_round(ann, study)
     expect estimate(bo, study, [bo_ranges[0], bo_ranges[1], (1.0, 2.0, 3.0)]).status() == 200
     expect estimate(cy, study, [cy_ranges[0], cy_ranges[1], (1.0, 2.0, 3.0)]).status() == 200
     close_for([bo, silent], ann, study, test_id)
@@ -165,7 +162,7 @@ test "after closing, an expert can't tell what another said" with scenarios {
     silent = sign_up("di")
     _ = invite(ann, study, silent)
     _ = ask(ann, study, "How far did it sink in 2011?", 11.25)
-    expect ann.post("{study}/open", "").status() == 200
+    open_round(ann, study)
     close_guess = (10.0, 11.0, 12.0)
     expect estimate(bo, study, [close_guess, (0.0, 50.0, 100.0), close_guess]).status() == 200
 
@@ -204,7 +201,7 @@ test "after closing, an expert can't tell who the others were" with scenarios {
 
 // Closes the round, and has each expert try the results, the writes that no longer work and a copy.
 fn close_for(experts: [TestClient], coordinator: TestClient, study: Str, question_id: Str) {
-  expect coordinator.post("{study}/close", "").status() == 200
+  close_round(coordinator, study)
   first_id = coordinator.get("{study}/experts").text_at("experts.0.id")
   for expert in experts {
     expect refusal(expert.delete("{study}/experts/{first_id}")) == "403 not_coordinator"

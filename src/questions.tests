@@ -1,6 +1,6 @@
 import tasks
 import server/scenarios
-import ./scenes { Scene, ask, draft_study, open_study, refusal, with_server }
+import ./scenes { Scene, ask, draft_study, open_round, open_study, refusal, with_server }
 
 test "a draft's questions can be replaced and removed, and keep their order" with scenarios {
   with_server(() => {
@@ -65,7 +65,7 @@ test "an expert sees the questions once the round opens, without the answers" wi
     Scene { ann, bo, study, .. } = draft_study()
     expect refusal(bo.get("{study}/questions")) == "409 not_open"
 
-    expect ann.post("{study}/open", "").status() == 200
+    open_round(ann, study)
     listed = bo.get("{study}/questions")
     expect listed.int_at("questions.size") == 2
     expect not listed.body.contains("answer") and not listed.body.contains("11.25")

@@ -1,8 +1,8 @@
 // What README.md says of requests that repeat an idempotency key.
 import server/scenarios { TestClient, anonymous, wait }
 import ./scenes {
-  Scene, bo_ranges, create_study, cy_ranges, draft_study, estimate, estimates_body, open_study,
-  refusal, sign_up, with_key, with_server,
+  Scene, bo_ranges, create_study, cy_ranges, draft_study, estimate, estimates_body, open_round,
+  open_study, refusal, sign_up, with_key, with_server,
 }
 
 test "a refused write runs again under its key, until it succeeds" with scenarios {
@@ -49,7 +49,7 @@ test "a PUT gets its first reply again, even once its study has been deleted" wi
     ]
 
     var replies = calls[..2].map(call => call.send())
-    expect ann.post("{study}/open", "").status() == 200
+    open_round(ann, study)
     replies.push(calls[2].send())
 
     expect ann.delete(study).status() == 204

@@ -6,8 +6,9 @@ import ./figures { is_near, pooled, weights }
 import ./plain
 import ./ranges { Range }
 import ./scenes {
-  Scene, answered_study, ask, bo_ranges, closed_study, create_study, cy_ranges, draft_study,
-  estimate, estimates_body, invite, open_study, refusal, sign_up, with_server,
+  NewQuestion, Plan, Row, Scene, answered_study, ask, bo_ranges, close_round, closed_study,
+  cy_ranges, draft_study, estimate, estimates_body, invite, new_plan, open_round, open_study,
+  refusal, sign_up, with_server,
 }
 
 // The figures come from the same reference as those in panel.tests.
@@ -39,7 +40,7 @@ test "README's example gives its results to the coordinator alone" with scenario
     from_cy = [(1.0, 3.0, 9.0), (5.0, 15.0, 30.0)]
     expect estimate(bo, study, [(9.0, 11.0, 14.0), (20.0, 40.0, 70.0)]).status() == 200
     expect estimate(cy, study, from_cy).status() == 200
-    expect ann.post("{study}/close", "").status() == 200
+    close_round(ann, study)
 
     results = ann.get("{study}/results")
     expect weights(results) == "0.902908, 0.097092"
@@ -59,7 +60,7 @@ test "a vast range with almost no weight leaves the pooled range near the other'
   with_server(() => {
     Scene { ann, bo, cy, study, .. } = draft_study()
     for _ in 1..20 { _ = ask(ann, study, "How far did it sink?", 11.25) }
-    _ = ann.post("{study}/open", "")
+    open_round(ann, study)
 
     var from_bo = List.filled_by(21, at => (5.0, F64(10 + at % 2 * 2), 15.0))
     var from_cy = List.filled(21, (1.0, 2.0, 3.0))
@@ -67,7 +68,7 @@ test "a vast range with almost no weight leaves the pooled range near the other'
     from_cy[1] = (-1e18, 0.0, 1e18)
     expect estimate(bo, study, from_bo).status() == 200
     expect estimate(cy, study, from_cy).status() == 200
-    expect ann.post("{study}/close", "").status() == 200
+    close_round(ann, study)
 
     results = ann.get("{study}/results")
     expect is_near(results, "estimates.0.pooled.low", 19.9999763547)
@@ -87,34 +88,34 @@ test "after closing, only the coordinator sees the results and others' ranges" w
 }
 
 // Closes a study of two questions, and returns each of Cy's reads of it, without its ids.
-fn reads_by_cy(scene: Scene, answers: [F64?], from_bo: [(F64, F64, F64)]) -> List<Text> {
-  Scene { ann, bo, cy, .. } = scene
-  study = create_study(ann)
-  (bo_id, cy_id) = (invite(ann, study, bo), invite(ann, study, cy))
-  first = ask(ann, study, "How far?", answers[0])
-  second = ask(ann, study, "How fast?", answers[1])
-  expect ann.post("{study}/open", "").status() == 200
-  expect estimate(bo, study, from_bo).status() == 200
-  expect estimate(cy, study, [(1.0, 3.0, 9.0), (5.0, 15.0, 30.0)]).status() == 200
-  study_id = ann.post("{study}/close", "").text_at("id")
+fn reads_by_cy(plan: Plan, answers: [F64?; 2], from_bo: List<Row>) -> List<Text> {
+  questions: List<NewQuestion> = [
+    NewQuestion { text: "How far?", answer: answers[0] },
+    NewQuestion { text: "How fast?", answer: answers[1] },
+  ]
+
+  built = Plan { ..plan, questions }.closed([from_bo, cy_ranges])
+  (cy, study) = (plan.experts[1], built.path)
 
   var paths: List<Text> = [study]
   for part in ["method", "questions", "experts", "estimates", "results", "shifts"] {
     paths.push("{study}/{part}")
   }
 
-  for id in [bo_id, cy_id] { paths.push("{study}/experts/{id}/estimates") }
+  for id in built.expert_ids { paths.push("{study}/experts/{id}/estimates") }
 
   var seen = paths.map(path => cy.get(path)).map(reply => "{reply.status()} {reply.body}")
   seen.push(cy.get("/studies").json_at("studies.0"))
+  study_id = study.trim_prefix("/studies/")
+  (first, second) = (built.question_ids[0], built.question_ids[1])
   seen.map(text => text.replace(study_id, "S").replace(first, "Q1").replace(second, "Q2"))
 }
 
 test "two closed studies with different secrets read the same to an expert" with scenarios {
   with_server(() => {
-    scene = draft_study()
-    one = reads_by_cy(scene, [11.25, none], [(2.0, 4.0, 8.0), (20.0, 40.0, 70.0)])
-    other = reads_by_cy(scene, [none, 12.0], [(100.0, 200.0, 300.0); 2])
+    plan = new_plan()
+    one = reads_by_cy(plan, [11.25, none], [(2.0, 4.0, 8.0), (20.0, 40.0, 70.0)])
+    other = reads_by_cy(plan, [none, 12.0], List.filled(2, (100.0, 200.0, 300.0)))
     for at, seen in one { expect seen == other[at] }
   })
 }
@@ -123,14 +124,14 @@ test "an expert isn't shown a pooled range that is another's sealed one" with sc
   with_server(() => {
     Scene { ann, bo, cy, study, .. } = draft_study()
     for _ in 1..10 { _ = ask(ann, study, "How far did it sink?", 11.25) }
-    _ = ann.post("{study}/open", "")
+    open_round(ann, study)
 
     // Bo is well calibrated, and Cy misses all ten tests.
     var from_bo = List.filled_by(11, at => (5.0, F64(10 + at % 2 * 2), 15.0))
     from_bo[1] = (20.0, 40.0, 70.0)
     expect estimate(bo, study, from_bo).status() == 200
     expect estimate(cy, study, [(1.0, 3.0, 9.0); 11]).status() == 200
-    expect ann.post("{study}/close", "").status() == 200
+    close_round(ann, study)
 
     expect pooled(ann.get("{study}/results")) == "20.000000, 40.000000, 70.000000"
     expect refusal(cy.get("{study}/results")) == "403 not_coordinator"
@@ -161,12 +162,12 @@ test "closing takes two submissions, and leaves out anyone who gave none" with s
     _ = invite(ann, study, di)
     expect refusal(ann.post("{study}/close", "")) == "409 not_open"
 
-    _ = ann.post("{study}/open", "")
+    open_round(ann, study)
     _ = estimate(di, study, bo_ranges)
     expect refusal(ann.post("{study}/close", "")) == "409 too_few_experts"
 
     _ = estimate(cy, study, cy_ranges)
-    expect ann.post("{study}/close", "").status() == 200
+    close_round(ann, study)
     results = ann.get("{study}/results")
     expect results.int_at("scores.size") == 2 and results.text_at("scores.1.expert.name") == "di"
     expect is_near(results, "scores.1.weight", 0.474151922495)
@@ -220,30 +221,15 @@ test "a shift is how far each pooled value moves without the expert" with scenar
 
 test "the result without an expert is that of a study in which they gave nothing" with scenarios {
   with_server(() => {
-    Scene { ann, bo, cy, .. } = draft_study()
-    experts = [bo, cy, sign_up("di")]
-    rows = [bo_ranges, cy_ranges, [(-50.0, 12.0, 80.0), (0.0, 50.0, 300.0)]]
     method = each(`{}`, `{"cutoff":0.2}`, `{"cutoff":0.9}`, `{"optimise":true}`)
+    plan = Plan { ..new_plan(["bo", "cy", "di"]), method }
+    sheets: List<List<Row>> = [bo_ranges, cy_ranges, [(-50.0, 12.0, 80.0), (0.0, 50.0, 300.0)]]
 
-    // In each of the first three studies, one expert gives nothing. In the last, they all answer.
-    studies = List.filled_by(4, absent => {
-      study = create_study(ann)
-      expect ann.put("{study}/method", method).status() == 200
-      _ = ask(ann, study, "How far did Pluit sink in 2010?", 11.25)
-      _ = ask(ann, study, "How far will it sink by 2050?")
-      _ = ann.post("{study}/open", "")
-      for at, expert in experts {
-        _ = invite(ann, study, expert)
-        if at != absent { _ = estimate(expert, study, rows[at]) }
-      }
-
-      expect ann.post("{study}/close", "").status() == 200
-      study
-    })
-
-    shifts = ann.get("{studies[3]}/shifts")
-    for at, expert in experts {
-      results = ann.get("{studies[at]}/results")
+    shifts = plan.closed(sheets).get("shifts")
+    for at, expert in plan.experts {
+      var others = copy sheets
+      others[at] = []
+      results = plan.closed(others).get("results")
       expect shifts.text_at("shifts.{at}.without.name") == expert.name
       for part in ["scores", "estimates.0.pooled", "cutoff_used", "cutoff_met", "pool_score"] {
         expect shifts.json_at("shifts.{at}.{part}") == results.json_at(part)
@@ -256,7 +242,7 @@ test "only the coordinator sees the shifts, and only after closing" with scenari
   with_server(() => {
     Scene { ann, bo, study, .. } = answered_study()
     expect refusal(ann.get("{study}/shifts")) == "409 sealed"
-    _ = ann.post("{study}/close", "")
+    close_round(ann, study)
     expect refusal(bo.get("{study}/shifts")) == "403 not_coordinator"
   })
 }
@@ -278,7 +264,7 @@ fn Asked.quantity(self) -> Quantity {
   Quantity { scale: @scale, answer: @answer.map(steps => @value(2 * steps)) }
 }
 
-fn Asked.row(self, expert: Size) -> (F64, F64, F64) {
+fn Asked.row(self, expert: Size) -> Row {
   (a, b, c) = @steps[expert]
   (@value(a), @value(a + b), @value(a + b + c))
 }
@@ -361,12 +347,13 @@ fn check_study(asked: [Asked], silent: Silent, method: Method) {
   // Another study's rows are in the same tables, and Ann coordinates both.
   ann = closed_study().ann
   clients = List.filled_by(4, expert => sign_up("expert{expert}"))
-  study = create_study(ann)
-  expect ann.put("{study}/method", json.encode(method)).status() == 200
-  ids = ask_all(ann, study, asked)
   invited = [2, 0, 3, 1]
-  expert_ids = Map.of(invited, expert => (expert, invite(ann, study, clients[expert])))
-  expect ann.post("{study}/open", "").status() == 200
+  experts = invited.map(expert => clients[expert])
+  built = Plan { coordinator: ann, experts, method: json.encode(method), questions: [] }.draft()
+  study = built.path
+  expert_ids = Map.of_pairs(List.filled_by(4, at => (invited[at], built.expert_ids[at])))
+  ids = ask_all(ann, study, asked)
+  open_round(ann, study)
 
   var sent = Map<Int, Text>()
   for expert in reverse 0..4 {
@@ -375,7 +362,7 @@ fn check_study(asked: [Asked], silent: Silent, method: Method) {
     sent[expert] = estimate(clients[expert], study, rows).body
   }
 
-  expect ann.post("{study}/close", "").status() == 200
+  close_round(ann, study)
   counted = invited.filter(expert => expert != silent)
   (results, shifts) = (ann.get("{study}/results"), ann.get("{study}/shifts"))
   expect_report(results, "", asked, ids, counted, method)

@@ -1,8 +1,8 @@
 import tasks
 import server/scenarios { anonymous, kill, start }
 import ./scenes {
-  Scene, answered_study, ask, bo_ranges, copy_study, create_study, draft_study, estimate, invite,
-  open_study, refusal, sign_up, with_key, with_server,
+  Scene, answered_study, ask, bo_ranges, close_round, copy_study, create_study, draft_study,
+  estimate, invite, open_round, open_study, refusal, sign_up, with_key, with_server,
 }
 
 test "a new study is a draft, and is saved once for each idempotency key" with scenarios {
@@ -159,10 +159,10 @@ test "everyone in a study reads its method, and only a draft's coordinator sets 
     expect ann.put(path, chosen).body == chosen
 
     for phase in ["draft", "open", "closed"] {
-      if phase == "open" { _ = ann.post("{study}/open", "") }
+      if phase == "open" { open_round(ann, study) }
       if phase == "closed" {
         for expert in [bo, cy] { _ = estimate(expert, study, bo_ranges) }
-        _ = ann.post("{study}/close", "")
+        close_round(ann, study)
       }
 
       expect ann.get(study).text_at("phase") == phase
