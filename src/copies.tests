@@ -4,13 +4,11 @@ import tasks
 import server/scenarios { TestClient, anonymous, kill, move_clock, start, stored_rows }
 import ./figures { pooled, weights }
 import ./scenes {
-  Scene, ask, bo_ranges, close_round, copy_study, create_study, draft_study, estimate,
+  Scene, ask, bo_ranges, close_round, copy_study, create_study, cy_ranges, draft_study, estimate,
   estimates_body, invite, open_round, open_study, refusal, sign_up, with_key, with_server,
 }
 
 const titled = `{"title":"Second try"}`
-const from_bo = [(9.0, 11.0, 14.0), (20.0, 40.0, 70.0)]
-const from_cy = [(1.0, 3.0, 9.0), (5.0, 15.0, 30.0)]
 
 // The round is open and both experts have submitted, but the test's answer should be 11.25.
 fn mistyped_study() -> Scene {
@@ -25,8 +23,8 @@ fn mistyped_study() -> Scene {
   }
 
   open_round(ann, study)
-  expect estimate(bo, study, from_bo).status() == 200
-  expect estimate(cy, study, from_cy).status() == 200
+  expect estimate(bo, study, bo_ranges).status() == 200
+  expect estimate(cy, study, cy_ranges).status() == 200
   scene
 }
 
@@ -73,8 +71,8 @@ test "a wrong answer is mended in a copy, and neither study reaches the other" w
     }
 
     expect refusal(ann.post("{second}/close", "")) == "409 too_few_experts"
-    expect bo.put("{second}/estimates", estimates_body(bo, study, from_bo)).status() == 200
-    expect cy.put("{second}/estimates", estimates_body(cy, study, from_cy)).status() == 200
+    expect bo.put("{second}/estimates", estimates_body(bo, study, bo_ranges)).status() == 200
+    expect cy.put("{second}/estimates", estimates_body(cy, study, cy_ranges)).status() == 200
 
     // The copy outlasts its original.
     expect ann.delete(study).status() == 204 and ann.post("{second}/close", "").status() == 200

@@ -6,16 +6,21 @@ import ./figures { is_near, pooled, weights }
 import ./plain
 import ./ranges { Range }
 import ./scenes {
-  NewQuestion, Plan, Row, Scene, answered_study, ask, bo_ranges, close_round, closed_study,
-  cy_ranges, draft_study, estimate, estimates_body, invite, new_plan, open_round, open_study,
+  BuiltStudy, NewQuestion, Plan, Row, Scene, answered_study, ask, bo_ranges, close_round,
+  closed_study, cy_ranges, draft_study, estimate, estimates_body, invite, new_plan, open_round,
   refusal, sign_up, with_server,
 }
 
-// The figures come from the same reference as those in panel.tests.
+// Its figures come from the same reference as those in panel.tests.
+fn reference_study() -> BuiltStudy {
+  new_plan()
+    .closed([[(5.0, 10.0, 15.0), (20.0, 40.0, 70.0)], [(1.0, 2.0, 3.0), (90.0, 95.0, 100.0)]])
+}
+
 test "a closed study has each expert's score, and a pooled range for each unknown" with scenarios {
   with_server(() => {
-    Scene { ann, study, unknown_id, .. } = closed_study()
-    results = ann.get("{study}/results")
+    study = reference_study()
+    results = study.get("results")
     expect results.text_at("scores.0.expert.name") == "bo"
     expect results.int_at("scores.0.intervals.middle_to_high") == 1
     expect results.int_at("scores.1.intervals.above_high") == 1
@@ -23,25 +28,20 @@ test "a closed study has each expert's score, and a pooled range for each unknow
     expect is_near(results, "scores.1.weight", 0.525848077505)
 
     expect results.int_at("estimates.size") == 1
-    expect results.text_at("estimates.0.question") == unknown_id
+    expect results.text_at("estimates.0.question") == study.question_ids[1]
     expect is_near(results, "estimates.0.pooled.low", 22.1439958477)
     expect is_near(results, "estimates.0.pooled.middle", 90.2249330574)
     expect is_near(results, "estimates.0.pooled.high", 99.6096675524)
 
     power_loss()
     start([])
-    expect ann.get("{study}/results").body == results.body
+    expect study.get("results").body == results.body
   })
 }
 
 test "README's example gives its results to the coordinator alone" with scenarios {
   with_server(() => {
-    Scene { ann, bo, cy, study, .. } = open_study()
-    from_cy = [(1.0, 3.0, 9.0), (5.0, 15.0, 30.0)]
-    expect estimate(bo, study, [(9.0, 11.0, 14.0), (20.0, 40.0, 70.0)]).status() == 200
-    expect estimate(cy, study, from_cy).status() == 200
-    close_round(ann, study)
-
+    Scene { ann, bo, cy, study, .. } = closed_study()
     results = ann.get("{study}/results")
     expect weights(results) == "0.902908, 0.097092"
     expect pooled(results) == "9.868936, 37.809217, 69.694021"
@@ -51,7 +51,7 @@ test "README's example gives its results to the coordinator alone" with scenario
     }
 
     expect sign_up("di").get("{study}/results").status() == 404
-    expect cy.get("{study}/estimates").body == estimates_body(cy, study, from_cy)
+    expect cy.get("{study}/estimates").body == estimates_body(cy, study, cy_ranges)
   })
 }
 
@@ -155,6 +155,8 @@ test "a draft has no results" with scenarios {
   })
 }
 
+const bo_weight = 0.902907977732  // in README.md's example, worked out separately to 40 digits
+
 test "closing takes two submissions, and leaves out anyone who gave none" with scenarios {
   with_server(() => {
     Scene { ann, bo, cy, study, .. } = draft_study()
@@ -170,7 +172,7 @@ test "closing takes two submissions, and leaves out anyone who gave none" with s
     close_round(ann, study)
     results = ann.get("{study}/results")
     expect results.int_at("scores.size") == 2 and results.text_at("scores.1.expert.name") == "di"
-    expect is_near(results, "scores.1.weight", 0.474151922495)
+    expect is_near(results, "scores.1.weight", bo_weight)
     expect refusal(bo.get("{study}/results")) == "403 not_coordinator"
   })
 }
@@ -201,17 +203,17 @@ test "ranges that arrive as the round closes are either counted or refused" with
     }))
 
     expect statuses == [200, 200] or statuses == [200, 409]
-    expected = if statuses[1] == 200 { 0.5 } else { 0.474151922495 }
+    expected = if statuses[1] == 200 { 0.5 } else { bo_weight }
     expect is_near(ann.get("{study}/results"), "scores.0.weight", expected)
   })
 }
 
 test "a shift is how far each pooled value moves without the expert" with scenarios {
   with_server(() => {
-    Scene { ann, study, unknown_id, .. } = closed_study()
-    shifts = ann.get("{study}/shifts")
+    study = reference_study()
+    shifts = study.get("shifts")
     expect shifts.int_at("shifts.size") == 2 and shifts.text_at("shifts.0.without.name") == "bo"
-    expect shifts.text_at("shifts.0.estimates.0.question") == unknown_id
+    expect shifts.text_at("shifts.0.estimates.0.question") == study.question_ids[1]
     expect shifts.json_at("shifts.0.estimates.0.pooled") == `{"low":90,"middle":95,"high":100}`
     expect is_near(shifts, "shifts.0.estimates.0.shift.low", 90.0 - 22.1439958477)
     expect is_near(shifts, "shifts.1.estimates.0.shift.middle", 40.0 - 90.2249330574)

@@ -1,5 +1,5 @@
-// What the tests of the routes share: single steps, a Plan for a whole study, and one ready-made
-// study at each stage. The steps take a study as its path. figures.tests reads the reports.
+// What the tests of the routes share: single steps, a Plan for a whole study, and README.md's
+// example at each stage. The steps take a study as its path. figures.tests reads the reports.
 import json
 import server/scenarios { Reply, TestClient, anonymous, as_user }
 import ./main
@@ -132,15 +132,15 @@ pub fn Plan.closed(self, sheets: [List<Row>]) -> BuiltStudy {
   study
 }
 
-// ## A ready-made study
+// ## README.md's example
 
 const example_questions: List<NewQuestion> = [
   NewQuestion { text: "How far did the test well sink last year?", unit: "cm", answer: 11.25 },
   NewQuestion { text: "How far will it sink by 2035?", unit: "cm" },
 ]
 
-pub const bo_ranges = [(5.0, 10.0, 15.0), (20.0, 40.0, 70.0)]
-pub const cy_ranges = [(1.0, 2.0, 3.0), (90.0, 95.0, 100.0)]
+pub const bo_ranges = [(9.0, 11.0, 14.0), (20.0, 40.0, 70.0)]
+pub const cy_ranges = [(1.0, 3.0, 9.0), (5.0, 15.0, 30.0)]
 
 // Signs up Ann to coordinate, and these experts.
 pub fn new_plan(experts: [Str] = ["bo", "cy"]) -> Plan {
