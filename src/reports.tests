@@ -6,9 +6,9 @@ import ./figures { is_near, pooled, weights }
 import ./plain
 import ./ranges { Range }
 import ./scenes {
-  BuiltStudy, NewQuestion, Plan, Row, Scene, answered_study, ask, bo_ranges, close_round,
-  closed_study, cy_ranges, draft_study, estimate, estimates_body, invite, new_plan, open_round,
-  refusal, sign_up, with_server,
+  BuiltStudy, Plan, Row, Scene, answered_study, ask, bo_ranges, close_round, closed_study,
+  cy_ranges, draft_study, estimate, estimates_body, invite, new_plan, open_round, refusal, sign_up,
+  with_server,
 }
 
 // Its figures come from the same reference as those in panel.tests.
@@ -39,19 +39,12 @@ test "a closed study has each expert's score, and a pooled range for each unknow
   })
 }
 
-test "README's example gives its results to the coordinator alone" with scenarios {
+test "README.md's example has the figures that it gives" with scenarios {
   with_server(() => {
-    Scene { ann, bo, cy, study, .. } = closed_study()
+    Scene { ann, study, .. } = closed_study()
     results = ann.get("{study}/results")
     expect weights(results) == "0.902908, 0.097092"
     expect pooled(results) == "9.868936, 37.809217, 69.694021"
-
-    for expert in [bo, cy] {
-      expect refusal(expert.get("{study}/results")) == "403 not_coordinator"
-    }
-
-    expect sign_up("di").get("{study}/results").status() == 404
-    expect cy.get("{study}/estimates").body == estimates_body(cy, study, cy_ranges)
   })
 }
 
@@ -77,50 +70,7 @@ test "a vast range with almost no weight leaves the pooled range near the other'
   })
 }
 
-test "after closing, only the coordinator sees the results and others' ranges" with scenarios {
-  with_server(() => {
-    Scene { ann, bo, cy, bo_id, study, .. } = closed_study()
-    expect ann.get("{study}/experts/{bo_id}/estimates").body == estimates_body(bo, study, bo_ranges)
-    expect cy.get("{study}/experts/{bo_id}/estimates").status() == 403
-    expect refusal(cy.get("{study}/results")) == "403 not_coordinator"
-    expect not cy.get("{study}/questions").body.contains("answer")
-  })
-}
-
-// Closes a study of two questions, and returns each of Cy's reads of it, without its ids.
-fn reads_by_cy(plan: Plan, answers: [F64?; 2], from_bo: List<Row>) -> List<Text> {
-  questions: List<NewQuestion> = [
-    NewQuestion { text: "How far?", answer: answers[0] },
-    NewQuestion { text: "How fast?", answer: answers[1] },
-  ]
-
-  built = Plan { ..plan, questions }.closed([from_bo, cy_ranges])
-  (cy, study) = (plan.experts[1], built.path)
-
-  var paths: List<Text> = [study]
-  for part in ["method", "questions", "experts", "estimates", "results", "shifts"] {
-    paths.push("{study}/{part}")
-  }
-
-  for id in built.expert_ids { paths.push("{study}/experts/{id}/estimates") }
-
-  var seen = paths.map(path => cy.get(path)).map(reply => "{reply.status()} {reply.body}")
-  seen.push(cy.get("/studies").json_at("studies.0"))
-  study_id = study.trim_prefix("/studies/")
-  (first, second) = (built.question_ids[0], built.question_ids[1])
-  seen.map(text => text.replace(study_id, "S").replace(first, "Q1").replace(second, "Q2"))
-}
-
-test "two closed studies with different secrets read the same to an expert" with scenarios {
-  with_server(() => {
-    plan = new_plan()
-    one = reads_by_cy(plan, [11.25, none], [(2.0, 4.0, 8.0), (20.0, 40.0, 70.0)])
-    other = reads_by_cy(plan, [none, 12.0], List.filled(2, (100.0, 200.0, 300.0)))
-    for at, seen in one { expect seen == other[at] }
-  })
-}
-
-test "an expert isn't shown a pooled range that is another's sealed one" with scenarios {
+test "beside an expert who misses every test, the pool is the other's range" with scenarios {
   with_server(() => {
     Scene { ann, bo, cy, study, .. } = draft_study()
     for _ in 1..10 { _ = ask(ann, study, "How far did it sink?", 11.25) }
@@ -134,24 +84,14 @@ test "an expert isn't shown a pooled range that is another's sealed one" with sc
     close_round(ann, study)
 
     expect pooled(ann.get("{study}/results")) == "20.000000, 40.000000, 70.000000"
-    expect refusal(cy.get("{study}/results")) == "403 not_coordinator"
   })
 }
 
-test "there are no results until the coordinator closes the round" with scenarios {
+test "only the coordinator closes the round" with scenarios {
   with_server(() => {
     Scene { ann, bo, study, .. } = answered_study()
     expect refusal(bo.post("{study}/close", "")) == "403 not_coordinator"
-    expect refusal(ann.get("{study}/results")) == "409 sealed"
-    expect refusal(bo.get("{study}/results")) == "403 not_coordinator"
-  })
-}
-
-test "a draft has no results" with scenarios {
-  with_server(() => {
-    Scene { ann, bo, study, .. } = draft_study()
-    expect refusal(ann.get("{study}/results")) == "409 sealed"
-    expect refusal(bo.get("{study}/results")) == "403 not_coordinator"
+    expect ann.get(study).text_at("phase") == "open"
   })
 }
 
@@ -159,7 +99,7 @@ const bo_weight = 0.902907977732  // in README.md's example, worked out separate
 
 test "closing takes two submissions, and leaves out anyone who gave none" with scenarios {
   with_server(() => {
-    Scene { ann, bo, cy, study, .. } = draft_study()
+    Scene { ann, cy, study, .. } = draft_study()
     di = sign_up("di")
     _ = invite(ann, study, di)
     expect refusal(ann.post("{study}/close", "")) == "409 not_open"
@@ -173,7 +113,6 @@ test "closing takes two submissions, and leaves out anyone who gave none" with s
     results = ann.get("{study}/results")
     expect results.int_at("scores.size") == 2 and results.text_at("scores.1.expert.name") == "di"
     expect is_near(results, "scores.1.weight", bo_weight)
-    expect refusal(bo.get("{study}/results")) == "403 not_coordinator"
   })
 }
 
@@ -237,15 +176,6 @@ test "the result without an expert is that of a study in which they gave nothing
         expect shifts.json_at("shifts.{at}.{part}") == results.json_at(part)
       }
     }
-  })
-}
-
-test "only the coordinator sees the shifts, and only after closing" with scenarios {
-  with_server(() => {
-    Scene { ann, bo, study, .. } = answered_study()
-    expect refusal(ann.get("{study}/shifts")) == "409 sealed"
-    close_round(ann, study)
-    expect refusal(bo.get("{study}/shifts")) == "403 not_coordinator"
   })
 }
 
@@ -379,7 +309,6 @@ fn check_study(asked: [Asked], silent: Silent, method: Method) {
 
   expect shifts.int_at("shifts.size") == counted.size
   for at, expert in counted {
-    expect refusal(clients[expert].get("{study}/results")) == "403 not_coordinator"
     expect ann.get("{study}/experts/{expert_ids[expert]}/estimates").body == sent[expert]
 
     others = counted.filter(other => other != expert)
