@@ -167,6 +167,13 @@ test "with no code set, any code that's sent is ignored" with scenarios {
   })
 }
 
+test "nobody can join with a name that couldn't be invited" with scenarios {
+  with_server(() => {
+    body = `{"name":"bo@example.com","password":"a long password"}`
+    expect refusal(anonymous().post("/join", body)) == "400 bad_name"
+  })
+}
+
 // ## Changing a password
 
 fn holder_of(login: Reply) -> TestClient { anonymous().with_login(login) }

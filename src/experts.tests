@@ -1,4 +1,4 @@
-import server/scenarios { anonymous }
+import server/scenarios
 import ./scenes {
   Scene, answered_study, bo_ranges, close_round, create_study, estimate, invite, refusal, sign_up,
   with_server,
@@ -51,13 +51,6 @@ test "an expert can't see or change the panel" with scenarios {
     expect refusal(bo.get("{study}/experts")) == "403 not_coordinator"
     expect refusal(bo.post("{study}/experts", `{"name":"cy"}`)) == "403 not_coordinator"
     expect refusal(bo.delete("{study}/experts/{bo_id}")) == "403 not_coordinator"
-  })
-}
-
-test "nobody can join with a name that couldn't be invited" with scenarios {
-  with_server(() => {
-    body = `{"name":"bo@example.com","password":"a long password"}`
-    expect refusal(anonymous().post("/join", body)) == "400 bad_name"
   })
 }
 

@@ -26,6 +26,15 @@ test "an answer on a log scale has to be above 0" with scenarios {
   })
 }
 
+test "a study has at most 200 questions" with scenarios {
+  with_server(() => {
+    Scene { ann, study, .. } = draft_study()
+    for _ in 2..200 { _ = ask(ann, study, "How far?", 1.0) }
+    refused = ann.post("{study}/questions", `{"text":"How far?","answer":1}`)
+    expect refusal(refused) == "409 too_many_questions"
+  })
+}
+
 test "a round opens only with a test and an unknown" with scenarios {
   with_server(() => {
     Scene { ann, bo, study, test_id, unknown_id, .. } = draft_study()

@@ -196,12 +196,6 @@ test "no change takes a study past 50 experts or 200 questions" {
   }) == (extra == 0)
 }
 
-test "a study has at most 200 questions" {
-  var state = state_in(:draft), tx = saved_state.fake_tx("ann", Moment.epoch())
-  for _ in 2..200 { _ = state.add_question(edit tx, "s", test_question(1.0)) }
-  expect state.add_question(edit tx, "s", test_question(1.0)) fails error.Error { status: 409, .. }
-}
-
 // If the limit were raised too far, every calibration could round to 0. The study would still
 // close, and then never have results.
 test "the largest study has results even if everyone misses every test" {

@@ -1,7 +1,10 @@
-// The owner's worked studies, through the routes. Their figures are to six places.
+// Studies whose figures were worked out beforehand, through the routes.
 import server/scenarios { Reply }
-import ./figures { cutoff, figure, intervals, pooled, score, weights }
-import ./scenes { NewQuestion, Plan, Row, new_plan, with_server }
+import ./figures { cutoff, figure, intervals, is_near, pooled, score, weights }
+import ./scenes {
+  NewQuestion, Plan, Row, Scene, ask, close_round, closed_study, draft_study, estimate, new_plan,
+  open_round, with_server,
+}
 
 // A test for each answer, and then one unknown.
 fn plan_for(method: Text?, answers: [F64], experts: [Str] = ["bo", "cy"]) -> Plan {
@@ -28,6 +31,56 @@ fn four_sheets(from_eli: Row = (60.0, 80.0, 100.0)) -> List<List<Row>> {
 fn expect_equal_weights(results: Reply) {
   expect pooled(results, "equal_weights.") == "7.164092, 37.388225, 95.085548"
   expect score(results, "equal_weights.pool_score") == "1, 6, 3, 0; 0.492577, 0.083760"
+}
+
+// ## With no method set
+
+test "README.md's example has the figures that it gives" with scenarios {
+  with_server(() => {
+    Scene { ann, study, .. } = closed_study()
+    results = ann.get("{study}/results")
+    expect weights(results) == "0.902908, 0.097092"
+    expect pooled(results) == "9.868936, 37.809217, 69.694021"
+  })
+}
+
+// Cy's weight is about 1e-24, so the figures are nearly Bo's. They come from a 420-digit reference.
+test "a vast range with almost no weight leaves the pooled range near the other's" with scenarios {
+  with_server(() => {
+    Scene { ann, bo, cy, study, .. } = draft_study()
+    for _ in 1..20 { _ = ask(ann, study, "How far did it sink?", 11.25) }
+    open_round(ann, study)
+
+    var from_bo = List.filled_by(21, at => (5.0, F64(10 + at % 2 * 2), 15.0))
+    var from_cy = List.filled(21, (1.0, 2.0, 3.0))
+    from_bo[1] = (20.0, 40.0, 70.0)
+    from_cy[1] = (-1e18, 0.0, 1e18)
+    expect estimate(bo, study, from_bo).status() == 200
+    expect estimate(cy, study, from_cy).status() == 200
+    close_round(ann, study)
+
+    results = ann.get("{study}/results")
+    expect is_near(results, "estimates.0.pooled.low", 19.9999763547)
+    expect is_near(results, "estimates.0.pooled.middle", 40.0)
+    expect is_near(results, "estimates.0.pooled.high", 70.0000236453)
+  })
+}
+
+test "beside an expert who misses every test, the pool is the other's range" with scenarios {
+  with_server(() => {
+    Scene { ann, bo, cy, study, .. } = draft_study()
+    for _ in 1..10 { _ = ask(ann, study, "How far did it sink?", 11.25) }
+    open_round(ann, study)
+
+    // Bo is well calibrated, and Cy misses all ten tests.
+    var from_bo = List.filled_by(11, at => (5.0, F64(10 + at % 2 * 2), 15.0))
+    from_bo[1] = (20.0, 40.0, 70.0)
+    expect estimate(bo, study, from_bo).status() == 200
+    expect estimate(cy, study, [(1.0, 3.0, 9.0); 11]).status() == 200
+    close_round(ann, study)
+
+    expect pooled(ann.get("{study}/results")) == "20.000000, 40.000000, 70.000000"
+  })
 }
 
 test "with no method set, the pool is as it was, and has a score" with scenarios {
@@ -60,6 +113,8 @@ test "with no method set, the figures are the same as ever, to their last digit"
       == `{"low":7.971164948966769,"middle":36.29555820604469,"high":69.69441695636156}`
   })
 }
+
+// ## Cutoffs
 
 test "an expert below the cutoff has no weight, and sets no ends for an unknown" with scenarios {
   with_server(() => {
@@ -166,6 +221,8 @@ test "optimising tries only the calibrations that reach the study's cutoff" with
     expect cutoff(results) == "0.550455, met"
   })
 }
+
+// ## Ties
 
 test "a decimal answer that ties with the pooled middle doesn't change the cutoff" with scenarios {
   with_server(() => {
