@@ -174,7 +174,7 @@ test "nobody can join with a name that couldn't be invited" with scenarios {
   })
 }
 
-// ## Changing a password
+// ## Logging out, and changing a password
 
 fn holder_of(login: Reply) -> TestClient { anonymous().with_login(login) }
 
@@ -184,6 +184,19 @@ fn change_password(
   to: Str = "another long password",
 ) -> Reply {
   member.post("/password", json.object().put("old_password", from).put("new_password", to).finish())
+}
+
+test "logging out ends just the token that's sent" with scenarios {
+  with_server(() => {
+    (first, second) = (holder_of(join_as("ann", none)), holder_of(log_in_as("ann")))
+    study = create_study(first)
+    expect second.post("/logout", "").status() == 204
+    expect second.get(study).status() == 401 and first.get(study).status() == 200
+
+    // The token that's left outlasts a refused change, whose new password is checked first.
+    expect change_password(first, from: "a wrong password", to: "short").status() == 400
+    expect first.get(study).status() == 200
+  })
 }
 
 test "a new password ends the old one, and every earlier token of that account" with scenarios {

@@ -4,8 +4,9 @@ import tasks
 import server/scenarios { TestClient, anonymous, kill, move_clock, start, stored_rows }
 import ./figures { pooled, weights }
 import ./scenes {
-  Scene, ask, bo_ranges, close_round, copy_study, create_study, cy_ranges, draft_study, estimate,
-  estimates_body, invite, open_round, open_study, refusal, sign_up, with_key, with_server,
+  Scene, ask, bo_ranges, close_round, closed_study, copy_study, create_study, cy_ranges,
+  draft_study, estimate, estimates_body, invite, open_round, open_study, refusal, sign_up, with_key,
+  with_server,
 }
 
 const titled = `{"title":"Second try"}`
@@ -92,6 +93,22 @@ test "a wrong answer is mended in a copy, and neither study reaches the other" w
     expect ann.delete("{third}/questions/{unknown_id}").status() == 204
     expect read_parts(ann, second, parts) == closed
     expect ann.delete(third).status() == 204 and read_parts(ann, second, parts) == closed
+  })
+}
+
+test "a copy accepts the old ranges for a question whose unit has changed" with scenarios {
+  with_server(() => {
+    Scene { ann, bo, cy, study, test_id, .. } = closed_study()
+    second = copy_study(ann, study)
+    in_mm = `{"text":"How far did the test well sink last year?","unit":"mm","answer":112.5}`
+    expect ann.put("{second}/questions/{test_id}", in_mm).status() == 200
+    for expert in [bo, cy] { _ = invite(ann, second, expert) }
+    open_round(ann, second)
+
+    expect bo.put("{second}/estimates", estimates_body(bo, study, bo_ranges)).status() == 200
+    expect cy.put("{second}/estimates", estimates_body(cy, study, cy_ranges)).status() == 200
+    close_round(ann, second)
+    expect weights(ann.get("{second}/results")) == "0.528194, 0.471806"
   })
 }
 

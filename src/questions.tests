@@ -1,6 +1,10 @@
+import json
 import tasks
 import server/scenarios
-import ./scenes { Scene, ask, draft_study, open_round, open_study, refusal, with_server }
+import ./scenes {
+  NewQuestion, Scene, ask, create_study, draft_study, open_round, open_study, refusal, sign_up,
+  with_server,
+}
 
 test "a draft's questions can be replaced and removed, and keep their order" with scenarios {
   with_server(() => {
@@ -15,6 +19,31 @@ test "a draft's questions can be replaced and removed, and keep their order" wit
     expect listed.int_at("questions.size") == 2 and listed.text_at("questions.1.id") == third_id
     expect listed.int_at("questions.0.answer") == 4000
     expect listed.text_at("questions.0.scale") == "log"
+  })
+}
+
+test "a question's text and unit are limited in characters, and no other field is taken"
+    with scenarios {
+  with_server(() => {
+    ann = sign_up("ann")
+    path = "{create_study(ann)}/questions"
+    (text, unit) = ("é".repeat(2_000), "é".repeat(50))
+    longest = ann.post(path, json.encode(NewQuestion { text, unit }))
+    expect longest.status() == 201
+
+    refusals: List<(Text, Text)> = [
+      (json.encode(NewQuestion { text: "{text}é" }), "text"),
+      (`{"text":" "}`, "text"),
+      (json.encode(NewQuestion { text: "x", unit: "{unit}é" }), "unit"),
+      (`{"text":"x","anwser":3}`, "anwser"),
+    ]
+
+    for (body, field) in refusals {
+      refused = ann.post(path, body)
+      expect refused.status() == 400 and refused.text_at("field") == field
+    }
+
+    expect ann.get(path).json_at("questions") == "[{longest.body}]"
   })
 }
 

@@ -37,7 +37,7 @@ pub fn invite(coordinator: TestClient, study: Str, expert: TestClient) -> Text {
 
 // A question with an answer is a test.
 pub data NewQuestion { text: Text, unit: Text? = none, answer: F64? = none }
-NewQuestion is json.Json
+pub NewQuestion is json.Json
 
 // Returns the question's id.
 pub fn ask(

@@ -24,6 +24,14 @@ test "a study needs an account and a title" with scenarios {
   })
 }
 
+test "a request's body can have 65,536 bytes" with scenarios {
+  with_server(() => {
+    (ann, body) = (sign_up("ann"), `{"title":"Jakarta"}`)
+    expect ann.post("/studies", body.pad_end(65_536)).status() == 201
+    expect ann.post("/studies", body.pad_end(65_537)).status() == 413
+  })
+}
+
 test "a member coordinates at most 1,000 studies" with scenarios {
   with_server(() => {
     ann = sign_up("ann")
@@ -47,6 +55,23 @@ test "a member's list has the studies that they're part of, newest first" with s
     expect second.text_at("studies.0.title") == "Jakarta"
     expect second.text_at("studies.0.role") == "expert" and second.json_at("next") == "null"
     expect bo.get(hidden).status() == 404
+  })
+}
+
+test "a page of the list has 50 studies, or from 1 to 200 if that's asked for" with scenarios {
+  with_server(() => {
+    ann = sign_up("ann")
+    oldest = create_study(ann)
+    for _ in 1..51 { _ = create_study(ann) }
+
+    first = ann.get("/studies")
+    expect first.int_at("studies.size") == 50
+    second = ann.get("/studies?from={first.text_at("next")}")
+    expect second.json_at("studies") == "[{ann.get(oldest).body}]"
+    expect second.json_at("next") == "null"
+
+    expect ann.get("/studies?limit=200").int_at("studies.size") == 51
+    for limit in [0, 201] { expect ann.get("/studies?limit={limit}").status() == 400 }
   })
 }
 

@@ -265,3 +265,12 @@ test "an answer can tie with a pool's value, though it's above each expert's" wi
     expect intervals(results, "equal_weights.pool_score") == "0, 1, 0, 0"
   })
 }
+
+test "an answer that equals an expert's low is a miss, even at 0" with scenarios {
+  with_server(() => {
+    results = results_of_one_test(0.0, (0.0, 1.0, 3.0), (1.0, 3.0, 9.0))
+    for expert in 0..2 { expect intervals(results, "scores.{expert}") == "1, 0, 0, 0" }
+    expect weights(results) == "0.815831, 0.184169"
+    expect pooled(results) == "7.794262, 35.426580, 69.363014"
+  })
+}
