@@ -11,15 +11,6 @@ pub type Pooled { pub readonly low: F64, pub readonly middle: F64, pub readonly 
 
 pub Pooled is Json
 
-// An answer that equals a value is in the interval below it. Pooled values are rounded, unlike an
-// expert's, so one equals the answer if it's within 1e-12 of the answer's magnitude.
-pub fn Pooled.interval_of(self, answer: Value) -> Interval {
-  tolerance = 1e-12 * answer.abs()
-  if answer - @low <= tolerance { return :up_to_low }
-  if answer - @middle <= tolerance { return :low_to_middle }
-  if answer - @high <= tolerance { :middle_to_high } else { :above_high }
-}
-
 // `weights` has one for each range, and they add up to 1.
 pub fn pool(scale: Scale, ranges: [Range], weights: [F64]) -> Pooled {
   require not ranges.is_empty() and weights.size == ranges.size
@@ -72,7 +63,7 @@ fn extremes(ranges: [Range]) -> (Range, Range) {
 // corner's probabilities are worked out only once.
 pub type Blend {
   scale: Scale,
-  answer: Value?,
+  answer: Value?,  // a test's, which `snap_to_tie` may give as a pooled value
   parts: List<Distribution>,
   least: Range,
   most: Range,
@@ -81,7 +72,7 @@ pub type Blend {
 }
   claim @least.low <= @most.low and @least.middle <= @most.middle and @least.high <= @most.high
 
-// A test's answer helps to set the ends.
+// A test's answer helps to set the ends, and is kept to find ties with it.
 pub fn Blend.new(scale: Scale, ranges: [Range], answer: Value?) -> Blend {
   var corners = List<F64>()
   for range in ranges { corners.extend([range.low, range.middle, range.high]) }
@@ -124,6 +115,29 @@ fn Blend.percentile(edit self, weights: [F64], level: Int, from: F64, to: F64) -
 }
 
 fn Blend.search(edit self, weights: [F64], level: Int, from: F64, to: F64) -> Number {
+  (below, above) = @corners_around(weights, level, from, to)
+  (short, over) = (-below.excess, above.excess)
+  if short <= 0.0 { return below.value }
+  if over <= 0.0 { return above.value }
+
+  // The farther corner may be so large that starting from it would lose all of the value's digits.
+  (nearer, gap) = if short <= over { (below.value, short) } else { (above.value, -over) }
+  width = @scale.distance(below.value, above.value)
+  found = @scale.advance(nearer, gap / (short + over) * width)
+  @snap_to_tie(found, width, weights, level)
+}
+
+// A value, and the blend's `excess` there.
+data Point { value: F64, excess: F64 }
+
+// Narrows `from` and `to` to the two neighbouring corners between which the level is reached.
+fn Blend.corners_around(
+  edit self,
+  weights: [F64],
+  level: Int,
+  from: F64,
+  to: F64,
+) -> (Point, Point) {
   // Of the corners that are strictly between the two, find the first that isn't short of the level.
   first = @corners.partition_point(corner => corner <= from)
   end = max(first, @corners.partition_point(corner => corner < to))
@@ -133,33 +147,19 @@ fn Blend.search(edit self, weights: [F64], level: Int, from: F64, to: F64) -> Nu
     if is_short(@at_corner(halfway), weights, level) { at = halfway + 1 } else { beyond = halfway }
   }
 
-  (below, short) = if at == first {
-    (from, -excess(@probabilities(from), weights, level))
+  below = if at == first {
+    Point { value: from, excess: excess(@probabilities(from), weights, level) }
   } else {
-    (@corners[at - 1], -excess(@at_corner(at - 1), weights, level))
+    Point { value: @corners[at - 1], excess: excess(@at_corner(at - 1), weights, level) }
   }
 
-  (above, over) = if at == end {
-    (to, excess(@probabilities(to), weights, level))
+  above = if at == end {
+    Point { value: to, excess: excess(@probabilities(to), weights, level) }
   } else {
-    (@corners[at], excess(@at_corner(at), weights, level))
+    Point { value: @corners[at], excess: excess(@at_corner(at), weights, level) }
   }
 
-  if short <= 0.0 { return below }
-  if over <= 0.0 { return above }
-
-  // The farther corner may be so large that starting from it would lose all of the value's digits.
-  (nearer, gap) = if short <= over { (below, short) } else { (above, -over) }
-  width = @scale.distance(below, above)
-  found = @scale.advance(nearer, gap / (short + over) * width)
-
-  // Near 0, rounding can be more than `Pooled.interval_of` allows for. So a value that should equal
-  // a test's answer is given exactly that.
-  if @answer is some(answer) and @scale.distance(found, answer).abs() <= 1e-12 * width {
-    if is_balanced(@probabilities(answer), weights, level) { return answer }
-  }
-
-  found
+  (below, above)
 }
 
 // How far the blend of these probabilities is over `level` percent. Each expert's is compared with
@@ -176,7 +176,6 @@ fn excess(probabilities: [Probability], weights: [F64], level: Int) -> F64 {
 }
 
 // Returns `excess` in ordinary arithmetic, which is much quicker, and the total size of its terms.
-// For a panel of 50, it's off by less than 1e-14 of that size.
 fn rough_excess(probabilities: [Probability], weights: [F64], level: Int) -> (F64, F64) {
   var total = 0.0, size = 0.0
   for expert, Probability { percent, rest } in probabilities {
@@ -188,14 +187,53 @@ fn rough_excess(probabilities: [Probability], weights: [F64], level: Int) -> (F6
   (total, size)
 }
 
+// The sign of `rough_excess` is in doubt within this share of its terms' size. That's 100 times the
+// most that it can be off by, for a panel of 50. A larger share would only cost time.
+const rough_sign_doubt = 1e-12
+
 // Whether `excess` is below 0. It's only worked out exactly if that's in doubt.
 fn is_short(probabilities: [Probability], weights: [F64], level: Int) -> Bool {
   (rough, size) = rough_excess(probabilities, weights, level)
-  if rough.abs() > 1e-12 * size { rough < 0.0 } else { excess(probabilities, weights, level) < 0.0 }
+  if rough.abs() > rough_sign_doubt * size { return rough < 0.0 }
+  excess(probabilities, weights, level) < 0.0
+}
+
+// ## Ties between a test's answer and a pooled value
+// An answer that equals a value is in the interval below it. But a pooled value is rounded, unlike
+// an expert's, so it can come out just short of an answer that it should equal. Two things find
+// such a tie. `Pooled.interval_of` allows a small difference, in proportion to the answer. That's
+// too little for an answer at or near 0, so `Blend.snap_to_tie` takes the difference away there.
+
+// A share of the answer's magnitude, which README.md gives as the rule. It's thousands of last
+// digits, so it covers the rounding of decimals and of pooling, but is finer than any measurement.
+const tie_allowance = 1e-12
+
+pub fn Pooled.interval_of(self, answer: Value) -> Interval {
+  allowance = tie_allowance * answer.abs()
+  if answer - @low <= allowance { return :up_to_low }
+  if answer - @middle <= allowance { return :low_to_middle }
+  if answer - @high <= allowance { :middle_to_high } else { :above_high }
+}
+
+// A share of the width between two corners, which is what the rounding of a value between them
+// grows with. It's well over that rounding, and is there for a pool that's almost flat, whose
+// probability balances at an answer that's nowhere near the value.
+const snap_reach = 1e-12
+
+// A share of the size of `excess`'s terms. They're added exactly, so it only has to cover the few
+// last digits by which each was rounded. A larger one would turn near misses into ties.
+const snap_imbalance = 1e-14
+
+// Returns the test's answer if it's within rounding of `found`, and the blend reaches the level
+// there. `found` was worked out between two corners that are `width` apart.
+fn Blend.snap_to_tie(self, found: Number, width: F64, weights: [F64], level: Int) -> Number {
+  answer = @answer else return found
+  is_in_reach = @scale.distance(found, answer).abs() <= snap_reach * width
+  if is_in_reach and is_balanced(@probabilities(answer), weights, level) { answer } else { found }
 }
 
 // Whether the terms of `excess` cancel out, but for their rounding.
 fn is_balanced(probabilities: [Probability], weights: [F64], level: Int) -> Bool {
   (_, size) = rough_excess(probabilities, weights, level)
-  excess(probabilities, weights, level).abs() <= 1e-14 * size
+  excess(probabilities, weights, level).abs() <= snap_imbalance * size
 }
