@@ -254,11 +254,11 @@ pub fn State.open_round(edit self, tx: Tx, study_id: Str) -> Summary {
   study.check_is_draft()
 
   quantities = @quantities_of(study_id)
-  if quantities.all(quantity => quantity.answer is none) {
+  if not quantities.any(quantity => quantity.is_test()) {
     fail error.conflict("Add a test question, with its answer.", code: "no_test_question")
   }
 
-  if quantities.all(quantity => quantity.answer is not none) {
+  if not quantities.any(quantity => quantity.is_unknown()) {
     fail error.conflict("Add a question whose answer is unknown.", code: "no_unknown_question")
   }
 

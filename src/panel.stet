@@ -9,6 +9,19 @@ import ./scoring { PoolScore, Score, Test, score_experts, score_pool, weigh }
 pub data Quantity { scale: Scale, answer: Value? }
   where if answer is some(known) { scale.allows(known) }
 
+// Both the code and its claims use these two, so each has a claim that says what it means.
+pub fn Quantity.is_test(self) -> Bool {
+  claim result == (@answer is not none)
+
+  @answer is not none
+}
+
+pub fn Quantity.is_unknown(self) -> Bool {
+  claim result == (@answer is none)
+
+  not @is_test()
+}
+
 // One expert's ranges, in the order of the questions.
 pub type Sheet = List<Range>
 
@@ -20,7 +33,7 @@ pub data Outcome {
 
 pub fn combine(quantities: [Quantity], sheets: [Sheet], method: Method) -> Outcome {
   require not sheets.is_empty() and sheets.all(sheet => sheet.size == quantities.size)
-  require quantities.any(quantity => quantity.answer is not none)
+  require quantities.any(quantity => quantity.is_test())
 
   claim {
     asked = tests_among(quantities, sheets)
@@ -30,9 +43,7 @@ pub fn combine(quantities: [Quantity], sheets: [Sheet], method: Method) -> Outco
   }
 
   claim result.pooled.size == quantities.size
-  claim every at, quantity in quantities {
-    (result.pooled[at] is none) == (quantity.answer is not none)
-  }
+  claim every at, quantity in quantities { (result.pooled[at] is none) == quantity.is_test() }
 
   // An unknown is pooled from the kept experts' ranges for it, by the weights that are reported.
   claim every at, quantity in quantities {
@@ -98,7 +109,7 @@ pub data Average { pooled: List<Pooled?>, pool_score: PoolScore }
 
 pub fn average(quantities: [Quantity], sheets: [Sheet]) -> Average {
   require not sheets.is_empty() and sheets.all(sheet => sheet.size == quantities.size)
-  require quantities.any(quantity => quantity.answer is not none)
+  require quantities.any(quantity => quantity.is_test())
 
   // It's the same pooling and scoring, with everyone's ranges and the same weight for each.
   claim {
@@ -119,7 +130,7 @@ fn pool_unknowns(quantities: [Quantity], sheets: [Sheet], weights: [F64]) -> Lis
   require weights.size == sheets.size
 
   claim result.size == quantities.size
-  claim every at, quantity in quantities { (result[at] is none) == (quantity.answer is not none) }
+  claim every at, quantity in quantities { (result[at] is none) == quantity.is_test() }
   claim every at, quantity in quantities {
     if result[at] is some(found) {
       identical(found, pool(quantity.scale, ranges_for(at, sheets), weights))
@@ -128,8 +139,9 @@ fn pool_unknowns(quantities: [Quantity], sheets: [Sheet], weights: [F64]) -> Lis
 
   var pooled = List<Pooled?>()
   for at, quantity in quantities {
-    is_test = quantity.answer is not none
-    pooled.push(if is_test { none } else { pool(quantity.scale, ranges_for(at, sheets), weights) })
+    pooled.push(
+      if quantity.is_test() { none } else { pool(quantity.scale, ranges_for(at, sheets), weights) }
+    )
   }
 
   pooled
@@ -191,9 +203,9 @@ pub proof fn only_tests_are_scored(quantities: [Quantity], method: Method, a: [S
   require not a.is_empty() and a.size == b.size
   require a.all(sheet => sheet.size == quantities.size)
   require b.all(sheet => sheet.size == quantities.size)
-  require quantities.any(quantity => quantity.answer is not none)
+  require quantities.any(quantity => quantity.is_test())
   require every at, quantity in quantities {
-    if quantity.answer is not none { identical(ranges_for(at, a), ranges_for(at, b)) }
+    if quantity.is_test() { identical(ranges_for(at, a), ranges_for(at, b)) }
   }
 
   claim if combine(quantities, a, method) returns one
@@ -214,9 +226,9 @@ pub proof fn cut_experts_have_no_say(
   require not a.is_empty() and a.size == b.size
   require a.all(sheet => sheet.size == quantities.size)
   require b.all(sheet => sheet.size == quantities.size)
-  require quantities.any(quantity => quantity.answer is not none)
+  require quantities.any(quantity => quantity.is_test())
   require every at, quantity in quantities {
-    if quantity.answer is not none { identical(ranges_for(at, a), ranges_for(at, b)) }
+    if quantity.is_test() { identical(ranges_for(at, a), ranges_for(at, b)) }
   }
 
   claim if combine(quantities, a, method) returns one
@@ -236,7 +248,7 @@ proof fn same_tests(end: Int, quantities: [Quantity], a: [Sheet], b: [Sheet]) {
   require b.all(sheet => sheet.size == quantities.size)
   require 0 <= end <= quantities.size
   require every at, quantity in quantities {
-    if quantity.answer is not none { identical(ranges_for(at, a), ranges_for(at, b)) }
+    if quantity.is_test() { identical(ranges_for(at, a), ranges_for(at, b)) }
   }
 
   claim identical(tests_before(end, quantities, a), tests_before(end, quantities, b))

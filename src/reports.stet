@@ -167,7 +167,7 @@ spec fn unknowns(questions: [(Text, Question)], end: Int) -> [Int] {
 
   claim every at in result { 0 <= at < end }
 
-  range_list(0, end).filter(at => questions[at].1.quantity.answer is none)
+  range_list(0, end).filter(at => questions[at].1.quantity.is_unknown())
 }
 
 // Each of the outcome's scores is under the expert whose sheet had its position.
@@ -197,9 +197,8 @@ spec fn are_estimates(
 }
 
 spec fn pools_unknowns(ranges: [Pooled?], questions: [(Text, Question)]) -> Bool {
-  ranges.size == questions.size and every at, entry in questions {
-    (ranges[at] is none) == (entry.1.quantity.answer is not none)
-  }
+  ranges.size == questions.size
+    and every at, entry in questions { (ranges[at] is none) == entry.1.quantity.is_test() }
 }
 
 // Like `are_estimates` for the ranges in `outcome`, and each also says how far it is from the one

@@ -31,8 +31,8 @@ fn opens_with_both_kinds(before: State, after: State) -> Bool {
   after.studies.all_changes(before.studies, (id, old_study, new_study) => {
     if old_study?.phase != :draft or new_study?.phase != :open { return true }
     asked = after.questions_of(id)
-    asked.any(entry => entry.1.quantity.answer is not none)
-      and asked.any(entry => entry.1.quantity.answer is none)
+    asked.any(entry => entry.1.quantity.is_test())
+      and asked.any(entry => entry.1.quantity.is_unknown())
   })
 }
 
