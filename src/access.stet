@@ -99,21 +99,21 @@ pub fn State.experts(self, caller: SignedIn<Text>, study_id: Str) -> List<Expert
 // ## Questions
 
 // Returns each question with its id, in the order that they were added.
-pub fn State.questions(self, caller: SignedIn<Text>, study_id: Str) -> List<(Text, Question)> {
+pub fn State.questions(self, caller: SignedIn<Text>, study_id: Str) -> List<ListedQuestion> {
   // To anyone but the coordinator, a test looks like any other question.
   claim if succeeds and @studies.row(study_id)?.coordinator != caller.id {
-    every entry in result { entry.1.quantity.answer is none }
+    every entry in result { entry.question.quantity.answer is none }
   }
 
   // Everyone is shown the questions that their ranges will go with.
   claim if succeeds {
     asked = @questions_of(study_id)
     result.size == asked.size and every at, entry in asked {
-      (id, shown) = result[at]
-      id == entry.0
-        and shown.text == entry.1.text
-        and shown.unit == entry.1.unit
-        and shown.quantity.scale == entry.1.quantity.scale
+      shown = result[at].question
+      result[at].id == entry.id
+        and shown.text == entry.question.text
+        and shown.unit == entry.question.unit
+        and shown.quantity.scale == entry.question.quantity.scale
     }
   }
 
@@ -121,7 +121,7 @@ pub fn State.questions(self, caller: SignedIn<Text>, study_id: Str) -> List<(Tex
 }
 
 // An expert has to wait for the round, and is never shown the answers.
-fn State.questions_for(self, user_id: Str, study_id: Str) -> List<(Text, Question)> {
+fn State.questions_for(self, user_id: Str, study_id: Str) -> List<ListedQuestion> {
   study = @study_for(user_id, study_id)
   questions = @questions_of(study_id)
   if study.coordinator == user_id { return questions }
@@ -130,14 +130,15 @@ fn State.questions_for(self, user_id: Str, study_id: Str) -> List<(Text, Questio
   without_answers(questions)
 }
 
-fn without_answers(questions: [(Text, Question)]) -> List<(Text, Question)> {
-  questions.map(((id, question)) => {
-    (id, Question { ..question, quantity: Quantity { ..question.quantity, answer: none } })
+fn without_answers(questions: [ListedQuestion]) -> List<ListedQuestion> {
+  questions.map(entry => {
+    quantity = Quantity { ..entry.question.quantity, answer: none }
+    ListedQuestion { id: entry.id, question: Question { ..entry.question, quantity } }
   })
 }
 
 // All that a copy takes from its original.
-data Template { method: Method, questions: List<(Text, Question)> }
+data Template { method: Method, questions: List<ListedQuestion> }
 
 // Whoever makes a copy coordinates it, and is shown all of it. So it has only what they may read.
 fn State.template(self, user_id: Str, study_id: Str) -> Template {
@@ -147,23 +148,22 @@ fn State.template(self, user_id: Str, study_id: Str) -> Template {
   }
 }
 
-fn State.questions_of(self, study_id: Str) -> List<(Text, Question)> {
+fn State.questions_of(self, study_id: Str) -> List<ListedQuestion> {
   // It has all of this study's questions and no others, once each, in the order of their ids.
   claim every entry in result {
-    identical(@questions.row((study_id, entry.0)), some(entry.1))
+    identical(@questions.row((study_id, entry.id)), some(entry.question))
   }
 
   claim every id: Text {
-    if @questions.row((study_id, id)) is not none { result.any(entry => entry.0 == id) }
+    if @questions.row((study_id, id)) is not none { result.any(entry => entry.id == id) }
   }
 
-  claim every at in 1..result.size { result[at - 1].0 < result[at].0 }
+  claim every at in 1..result.size { result[at - 1].id < result[at].id }
 
-  @questions.all().under(study_id).to_list().map((((_, id), question)) => (id, question))
-}
-
-fn State.quantities_of(self, study_id: Str) -> List<Quantity> {
-  @questions_of(study_id).map(entry => entry.1.quantity)
+  @questions.all()
+    .under(study_id)
+    .to_list()
+    .map((((_, id), question)) => ListedQuestion { id, question })
 }
 
 // ## Ranges
@@ -194,7 +194,7 @@ pub fn State.ranges(
   }
 
   sheet = error.found(@sheets.get((study_id, expert_id)))
-  by_question(sheet, @questions_of(study_id).map(entry => entry.0))
+  by_question(sheet, @questions_of(study_id).map(entry => entry.id))
 }
 
 fn by_question(sheet: Sheet, ids: [Text]) -> Map<Text, Range> {
@@ -210,10 +210,10 @@ fn by_question(sheet: Sheet, ids: [Text]) -> Map<Text, Range> {
 }
 
 // Whether `ranges` has just these questions, and `sheet` has the same ranges in their order.
-spec fn is_sheet_of(ranges: Map<Text, Range>, sheet: Sheet, questions: [(Text, Question)]) -> Bool {
+spec fn is_sheet_of(ranges: Map<Text, Range>, sheet: Sheet, questions: [ListedQuestion]) -> Bool {
   sheet.size == questions.size
-    and (every at, entry in questions { identical(ranges.get(entry.0), some(sheet[at])) })
-    and every id, _ in ranges { questions.any(entry => entry.0 == id) }
+    and (every at, entry in questions { identical(ranges.get(entry.id), some(sheet[at])) })
+    and every id, _ in ranges { questions.any(entry => entry.id == id) }
 }
 
 // ## Results

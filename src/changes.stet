@@ -55,16 +55,16 @@ pub fn State.copy_study(edit self, edit tx: Tx, original_id: Str, title: Title) 
   created = @add_study(edit tx, title)
   @set_method(tx, created.id, template.method)
   spec started = self
-  for at, (id, question) in template.questions {
+  for at, ListedQuestion { id, question } in template.questions {
     invariant at == 0 or @questions.count_under(created.id) <= max_questions
 
     // The questions so far have been added, and no other row has changed.
     invariant every entry in template.questions[..at] {
-      identical(@questions.row((created.id, entry.0)), some(entry.1))
+      identical(@questions.row((created.id, entry.id)), some(entry.question))
     }
 
     invariant every study_id: Text, other: Text {
-      if study_id != created.id or not template.questions[..at].any(entry => entry.0 == other) {
+      if study_id != created.id or not template.questions[..at].any(entry => entry.id == other) {
         identical(@questions.row((study_id, other)), started.questions.row((study_id, other)))
       }
     }
@@ -206,19 +206,19 @@ pub fn State.submit(edit self, tx: Tx, study_id: Str, ranges: Map<Text, Range>) 
   @sheets.put((study_id, tx.user_id), sheet_for(@questions_of(study_id), ranges))
 }
 
-fn sheet_for(questions: [(Text, Question)], ranges: Map<Text, Range>) -> Sheet {
+fn sheet_for(questions: [ListedQuestion], ranges: Map<Text, Range>) -> Sheet {
   claim succeeds == are_answers_to(ranges, questions)
   claim if succeeds { is_sheet_of(ranges, result, questions) }
   claim if succeeds {
     every at, entry in questions {
-      ranges.get(entry.0) is some(range)
+      ranges.get(entry.id) is some(range)
         and identical(range, result[at])
-        and entry.1.quantity.scale.allows(range.low)
+        and entry.question.quantity.scale.allows(range.low)
     }
   }
 
   var sheet: Sheet = []
-  for (id, question) in questions {
+  for ListedQuestion { id, question } in questions {
     range = ranges.get(id) else fail bad_range(id, "is needed")
     if not question.quantity.scale.allows(range.low) {
       fail bad_range(id, "must be above 0 on a log scale")
@@ -228,7 +228,7 @@ fn sheet_for(questions: [(Text, Question)], ranges: Map<Text, Range>) -> Sheet {
   }
 
   for id, _ in ranges {
-    if not questions.any(entry => entry.0 == id) {
+    if not questions.any(entry => entry.id == id) {
       fail bad_range(id, "isn't a question of this study")
     }
   }
@@ -236,10 +236,10 @@ fn sheet_for(questions: [(Text, Question)], ranges: Map<Text, Range>) -> Sheet {
   sheet
 }
 
-spec fn are_answers_to(ranges: Map<Text, Range>, questions: [(Text, Question)]) -> Bool {
+spec fn are_answers_to(ranges: Map<Text, Range>, questions: [ListedQuestion]) -> Bool {
   questions.all(
-    entry => ranges.get(entry.0) is some(range) and entry.1.quantity.scale.allows(range.low)
-  ) and every id, _ in ranges { questions.any(entry => entry.0 == id) }
+    entry => ranges.get(entry.id) is some(range) and entry.question.quantity.scale.allows(range.low)
+  ) and every id, _ in ranges { questions.any(entry => entry.id == id) }
 }
 
 fn bad_range(question_id: Str, take reason: error.Sentence) -> error.Error {
@@ -253,12 +253,12 @@ pub fn State.open_round(edit self, tx: Tx, study_id: Str) -> Summary {
   var study = @coordinated_by(tx.user_id, study_id)
   study.check_is_draft()
 
-  quantities = @quantities_of(study_id)
-  if not quantities.any(quantity => quantity.is_test()) {
+  asked = @questions_of(study_id)
+  if not asked.any(entry => entry.question.quantity.is_test()) {
     fail error.conflict("Add a test question, with its answer.", code: "no_test_question")
   }
 
-  if not quantities.any(quantity => quantity.is_unknown()) {
+  if not asked.any(entry => entry.question.quantity.is_unknown()) {
     fail error.conflict("Add a question whose answer is unknown.", code: "no_unknown_question")
   }
 

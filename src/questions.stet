@@ -45,7 +45,7 @@ data Questions is Json { questions: List<QuestionReply> }
 
 fn list(caller: SignedIn<Text>, request: Request, study_id: Str) -> Questions {
   questions = database.read(request, state => state.questions(caller, study_id))
-  Questions { questions: questions.map(((id, question)) => question_reply(id, question)) }
+  Questions { questions: questions.map(entry => question_reply(entry.id, entry.question)) }
 }
 
 fn put(

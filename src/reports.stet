@@ -6,13 +6,13 @@ import ./cutoffs { Choice, Method }
 import ./panel { Outcome, Quantity, Sheet, average, combine, combine_without }
 import ./pooling { Pooled }
 import ./scoring { PoolScore, Score }
-import ./state { Question }
+import ./state { ListedQuestion }
 
 pub data Person is Json { id: Text, name: Text }
 
 // All that a study closed with. It has only the experts who gave their ranges.
 pub data Record {
-  questions: List<(Text, Question)>,
+  questions: List<ListedQuestion>,
   experts: List<Person>,
   sheets: List<Sheet>,
   method: Method,
@@ -20,9 +20,9 @@ pub data Record {
 
 fn Record.quantities(self) -> List<Quantity> {
   claim result.size == @questions.size
-  claim every at, entry in @questions { identical(result[at], entry.1.quantity) }
+  claim every at, entry in @questions { identical(result[at], entry.question.quantity) }
 
-  @questions.map(((_, question)) => question.quantity)
+  @questions.map(entry => entry.question.quantity)
 }
 
 pub data ExpertScore is Json { expert: Person, score: format.Flat<Score> }
@@ -65,13 +65,13 @@ pub fn Record.results(self) -> Results {
   }
 }
 
-fn estimates_of(questions: [(Text, Question)], ranges: [Pooled?]) -> List<Estimate> {
+fn estimates_of(questions: [ListedQuestion], ranges: [Pooled?]) -> List<Estimate> {
   proved require pools_unknowns(ranges, questions)
 
   claim are_estimates(result, questions, questions.size, ranges)
 
   var estimates = List<Estimate>()
-  for at, (id, question) in questions {
+  for at, ListedQuestion { id, question } in questions {
     // The estimates so far are those of the questions so far.
     invariant are_estimates(estimates, questions, at, ranges)
 
@@ -121,7 +121,7 @@ pub fn Record.removals(self) -> List<Removal> {
 }
 
 fn shifted_estimates(
-  questions: [(Text, Question)],
+  questions: [ListedQuestion],
   whole: Outcome,
   outcome: Outcome,
 ) -> List<ShiftedEstimate> {
@@ -131,7 +131,7 @@ fn shifted_estimates(
   claim are_shifts(result, questions, questions.size, whole, outcome)
 
   var estimates = List<ShiftedEstimate>()
-  for at, (id, _) in questions {
+  for at, ListedQuestion { id, .. } in questions {
     // The shifts so far are those of the questions so far.
     invariant are_shifts(estimates, questions, at, whole, outcome)
 
@@ -162,12 +162,12 @@ fn named_scores(experts: [Person], outcome: Outcome) -> List<ExpertScore> {
 // ## Terms for the claims above
 
 // The positions of the unknowns among the first `end` questions.
-spec fn unknowns(questions: [(Text, Question)], end: Int) -> [Int] {
+spec fn unknowns(questions: [ListedQuestion], end: Int) -> [Int] {
   require 0 <= end <= questions.size
 
   claim every at in result { 0 <= at < end }
 
-  range_list(0, end).filter(at => questions[at].1.quantity.is_unknown())
+  range_list(0, end).filter(at => questions[at].question.quantity.is_unknown())
 }
 
 // Each of the outcome's scores is under the expert whose sheet had its position.
@@ -180,7 +180,7 @@ spec fn are_named(named: [ExpertScore], experts: [Person], outcome: Outcome) -> 
 // There's one for each unknown among the first `end` questions, in order, with its pooled range.
 spec fn are_estimates(
   estimates: [Estimate],
-  questions: [(Text, Question)],
+  questions: [ListedQuestion],
   end: Int,
   ranges: [Pooled?],
 ) -> Bool {
@@ -189,23 +189,23 @@ spec fn are_estimates(
   estimates.size == unknowns(questions, end).size
     and ranges.size == questions.size
     and every i, at in unknowns(questions, end) {
-      estimates[i].question == questions[at].0
-        and estimates[i].text == questions[at].1.text
-        and estimates[i].unit == questions[at].1.unit
+      estimates[i].question == questions[at].id
+        and estimates[i].text == questions[at].question.text
+        and estimates[i].unit == questions[at].question.unit
         and identical(some(estimates[i].pooled), ranges[at])
     }
 }
 
-spec fn pools_unknowns(ranges: [Pooled?], questions: [(Text, Question)]) -> Bool {
+spec fn pools_unknowns(ranges: [Pooled?], questions: [ListedQuestion]) -> Bool {
   ranges.size == questions.size
-    and every at, entry in questions { (ranges[at] is none) == entry.1.quantity.is_test() }
+    and every at, entry in questions { (ranges[at] is none) == entry.question.quantity.is_test() }
 }
 
 // Like `are_estimates` for the ranges in `outcome`, and each also says how far it is from the one
 // in `whole`.
 spec fn are_shifts(
   estimates: [ShiftedEstimate],
-  questions: [(Text, Question)],
+  questions: [ListedQuestion],
   end: Int,
   whole: Outcome,
   outcome: Outcome,
@@ -216,7 +216,7 @@ spec fn are_shifts(
     and whole.pooled.size == questions.size
     and outcome.pooled.size == questions.size
     and every i, at in unknowns(questions, end) {
-      estimates[i].question == questions[at].0
+      estimates[i].question == questions[at].id
         and identical(some(estimates[i].pooled), outcome.pooled[at])
         and whole.pooled[at] is some(from)
         and is_shift(estimates[i].shift, from, estimates[i].pooled)

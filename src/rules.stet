@@ -31,8 +31,8 @@ fn opens_with_both_kinds(before: State, after: State) -> Bool {
   after.studies.all_changes(before.studies, (id, old_study, new_study) => {
     if old_study?.phase != :draft or new_study?.phase != :open { return true }
     asked = after.questions_of(id)
-    asked.any(entry => entry.1.quantity.is_test())
-      and asked.any(entry => entry.1.quantity.is_unknown())
+    asked.any(entry => entry.question.quantity.is_test())
+      and asked.any(entry => entry.question.quantity.is_unknown())
   })
 }
 
@@ -103,9 +103,9 @@ fn sheets_fit_questions(before: State, after: State) -> Bool {
   })
 }
 
-fn fits(sheet: Sheet, questions: [(Text, Question)]) -> Bool {
+fn fits(sheet: Sheet, questions: [ListedQuestion]) -> Bool {
   sheet.size == questions.size
-    and every at, entry in questions { entry.1.quantity.scale.allows(sheet[at].low) }
+    and every at, entry in questions { entry.question.quantity.scale.allows(sheet[at].low) }
 }
 
 // The results count a sheet only if its expert is on the panel.

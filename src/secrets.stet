@@ -104,17 +104,17 @@ pub fn answer_is_secret(
 
   // Both states list the same questions in the same order, and differ only in this answer.
   (was, now) = (state.questions_of(study_id), other.questions_of(study_id))
-  prove every entry in was { other.questions.row((study_id, entry.0)) is not none }
-  prove every entry in now { state.questions.row((study_id, entry.0)) is not none }
-  prove every entry in was { now.any(each => each.0 == entry.0) }
-  prove every entry in now { was.any(each => each.0 == entry.0) }
+  prove every entry in was { other.questions.row((study_id, entry.id)) is not none }
+  prove every entry in now { state.questions.row((study_id, entry.id)) is not none }
+  prove every entry in was { now.any(each => each.id == entry.id) }
+  prove every entry in now { was.any(each => each.id == entry.id) }
   proof same_ids(was, now)
   prove every at, entry in was {
-    identical(other.questions.row((study_id, entry.0)), some(now[at].1))
+    identical(other.questions.row((study_id, entry.id)), some(now[at].question))
   }
 
   prove identical(without_answers(was), without_answers(now))
-  prove identical(was.map(entry => entry.0), now.map(entry => entry.0))
+  prove identical(was.map(entry => entry.id), now.map(entry => entry.id))
   look_alike(state, other, accounts, caller, study_id, asked)
 }
 
@@ -146,24 +146,24 @@ pub fn draft_is_secret(
 }
 
 // Two lists that have the same ids, in rising order, have them at the same positions.
-proof fn same_ids(a: [(Text, Question)], b: [(Text, Question)]) {
+proof fn same_ids(a: [ListedQuestion], b: [ListedQuestion]) {
   require every j in 0..a.size {
-    every i in 0..j { a[i].0 < a[j].0 }
+    every i in 0..j { a[i].id < a[j].id }
   }
 
   require every j in 0..b.size {
-    every i in 0..j { b[i].0 < b[j].0 }
+    every i in 0..j { b[i].id < b[j].id }
   }
 
   require every x in a {
-    any y in b { x.0 == y.0 }
+    any y in b { x.id == y.id }
   }
 
   require every y in b {
-    any x in a { x.0 == y.0 }
+    any x in a { x.id == y.id }
   }
 
-  claim a.size == b.size and every i in 0..a.size { a[i].0 == b[i].0 }
+  claim a.size == b.size and every i in 0..a.size { a[i].id == b[i].id }
 
   if a.size > 0 and b.size > 0 { same_ids(a[..a.size - 1], b[..b.size - 1]) }
 }

@@ -24,6 +24,9 @@ pub type Unit = Text where it.char_count() <= 50, "can have up to 50 characters"
 
 pub data Question { text: Wording, unit: Unit, quantity: Quantity }
 
+// A study's questions are listed with their ids, which the table has only in its keys.
+pub data ListedQuestion { id: Text, question: Question }
+
 pub type Phase = draft | open | closed
 
 type Study {
