@@ -3,7 +3,7 @@ part of state
 
 import server/http { SignedIn }
 import server/members { Members }
-import ./reports { Person, Record, Removal, Results }
+import ./reports { Person, Record, Shift, Results }
 
 spec fn State.is_part_of(self, user_id: Str, study_id: Str) -> Bool {
   @studies.row(study_id) is some(study)
@@ -218,7 +218,7 @@ spec fn is_sheet_of(ranges: Map<Text, Range>, sheet: Sheet, questions: [ListedQu
 
 // ## Results
 
-// Any figure here or in `removals` can give a secret away. An expert's own score depends on the
+// Any figure here or in `shifts` can give a secret away. An expert's own score depends on the
 // test answers, and a pooled range on the others' ranges.
 pub fn State.results(self, caller: SignedIn<Text>, study_id: Str) -> Results {
   claim succeeds == @may_unseal(caller.id, study_id)
@@ -229,13 +229,13 @@ pub fn State.results(self, caller: SignedIn<Text>, study_id: Str) -> Results {
   @unseal(caller.id, study_id).results()
 }
 
-pub fn State.removals(self, caller: SignedIn<Text>, study_id: Str) -> List<Removal> {
+pub fn State.shifts(self, caller: SignedIn<Text>, study_id: Str) -> List<Shift> {
   claim succeeds == @may_unseal(caller.id, study_id)
   claim if succeeds and @studies.row(study_id) is some(study) {
-    identical(result, @record_of(study_id, study).removals())
+    identical(result, @record_of(study_id, study).shifts())
   }
 
-  @unseal(caller.id, study_id).removals()
+  @unseal(caller.id, study_id).shifts()
 }
 
 fn State.unseal(self, user_id: Str, study_id: Str) -> Record {

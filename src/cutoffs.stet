@@ -9,11 +9,12 @@ pub type Cutoff = F64 where 0.0 <= it <= 1.0, "must be from 0 to 1"
 pub data Method { cutoff: Cutoff = 0.0, optimise: Bool = false }
 pub Method is Json
 
-// What came of a method. `cutoff_met` is false if nobody reached the cutoff, so it was lowered.
-pub data Choice is Json { cutoff_used: F64, cutoff_met: Bool, pool_score: PoolScore }
+// A cutoff, with the score of the pool that it gives. `cutoff_met` is false if nobody reached the
+// study's own cutoff, so this is a lower one.
+pub data ScoredCutoff is Json { cutoff_used: F64, cutoff_met: Bool, pool_score: PoolScore }
 
 // `scores` are the experts' on these tests.
-pub fn Method.choose(self, tests: [Test], scores: [Score]) -> Choice {
+pub fn Method.choose(self, tests: [Test], scores: [Score]) -> ScoredCutoff {
   require not scores.is_empty()
 
   claim result.cutoff_met == scores.any(score => score.is_kept(@cutoff))
@@ -40,22 +41,22 @@ pub fn Method.choose(self, tests: [Test], scores: [Score]) -> Choice {
 
   pools =
     score_pools(tests, cutoffs.map(cutoff => weigh(scores, cutoff).map(score => score.weight)))
-  best_choice(List.filled_by(cutoffs.size, at => {
-    Choice { cutoff_used: cutoffs[at], cutoff_met, pool_score: pools[at] }
+  best_cutoff(List.filled_by(cutoffs.size, at => {
+    ScoredCutoff { cutoff_used: cutoffs[at], cutoff_met, pool_score: pools[at] }
   }))
 }
 
-fn Choice.merit(self) -> F64 { @pool_score.calibration * @pool_score.information }
+fn ScoredCutoff.merit(self) -> F64 { @pool_score.calibration * @pool_score.information }
 
 // Of those that tie with the greatest merit, returns the one with the highest cutoff.
-fn best_choice(choices: [Choice]) -> Choice {
-  require not choices.is_empty()
+fn best_cutoff(tried: [ScoredCutoff]) -> ScoredCutoff {
+  require not tried.is_empty()
 
-  claim choices.any(choice => identical(choice, result))
+  claim tried.any(scored => identical(scored, result))
 
-  most = greatest(choices.map(choice => choice.merit()))
-  tied = choices.filter(choice => reaches(choice.merit(), most))
-  tied.max_by(choice => choice.cutoff_used) else panic("the greatest merit reaches itself")
+  most = greatest(tried.map(scored => scored.merit()))
+  tied = tried.filter(scored => reaches(scored.merit(), most))
+  tied.max_by(scored => scored.cutoff_used) else panic("the greatest merit reaches itself")
 }
 
 fn greatest(figures: [F64]) -> F64 {

@@ -2,12 +2,12 @@ import ./ranges { Tally }
 
 // Each of `tried` is a cutoff, and its pool's merit. Returns the cutoff that's chosen.
 fn chosen(tried: [(F64, F64)]) -> F64 {
-  choices = tried.map(((cutoff_used, merit)) => {
+  scored = tried.map(((cutoff_used, merit)) => {
     pool_score = PoolScore { intervals: Tally {}, calibration: merit, information: 1.0 }
-    Choice { cutoff_used, cutoff_met: true, pool_score }
+    ScoredCutoff { cutoff_used, cutoff_met: true, pool_score }
   })
 
-  best_choice(choices).cutoff_used
+  best_cutoff(scored).cutoff_used
 }
 
 test "the greatest merit wins, and a tie goes to the higher cutoff" {

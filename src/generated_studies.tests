@@ -4,7 +4,7 @@ import server/scenarios { Reply, TestClient }
 import ./cutoffs { Method }
 import ./distributions { Scale }
 import ./figures { is_near }
-import ./panel { Quantity }
+import ./classical_model { Quantity }
 import ./plain
 import ./ranges { Range }
 import ./scenes {

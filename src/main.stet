@@ -10,7 +10,7 @@ import server/http
 import server/members
 import server/saved_state
 import ./accounts
-import ./estimates
+import ./sheets
 import ./experts
 import ./join_codes
 import ./questions
@@ -25,7 +25,7 @@ fn add_routes(edit router: http.Router<Text>) {
   studies.add_routes(edit router)
   experts.add_routes(edit router)
   questions.add_routes(edit router)
-  estimates.add_routes(edit router)
+  sheets.add_routes(edit router)
   router.health("/healthz", () => true)
 }
 

@@ -2,7 +2,7 @@
 // but none of its code.
 import math { pi }
 import ./cutoffs { Method }
-import ./panel { Quantity, Sheet }
+import ./classical_model { Quantity, Sheet }
 
 const levels = [0.0, 0.05, 0.5, 0.95, 1.0]
 

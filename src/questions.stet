@@ -4,7 +4,7 @@ import json { Json }
 import server/http { Created, Reply, Request, Response, SignedIn }
 import server/verbs { Verbs }
 import ./distributions { Scale }
-import ./panel { Quantity }
+import ./classical_model { Quantity }
 import ./ranges { Value }
 import ./state { database, Question, Unit, Wording }
 

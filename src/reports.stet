@@ -2,8 +2,8 @@
 // rows that can no longer change.
 import format
 import json { Json }
-import ./cutoffs { Choice, Method }
-import ./panel { Outcome, Quantity, Sheet, average, combine, combine_without }
+import ./cutoffs { ScoredCutoff, Method }
+import ./classical_model { Outcome, Quantity, Sheet, average, combine, combine_without }
 import ./pooling { Pooled }
 import ./scoring { PoolScore, Score }
 import ./state { ListedQuestion }
@@ -26,13 +26,13 @@ fn Record.quantities(self) -> List<Quantity> {
 }
 
 pub data ExpertScore is Json { expert: Person, score: format.Flat<Score> }
-pub data Estimate is Json { question: Text, text: Text, unit: Text, pooled: Pooled }
-pub data EqualWeights is Json { pool_score: PoolScore, estimates: List<Estimate> }
+pub data PooledUnknown is Json { question: Text, text: Text, unit: Text, pooled: Pooled }
+pub data EqualWeights is Json { pool_score: PoolScore, estimates: List<PooledUnknown> }
 
 pub data Results is Json {
   scores: List<ExpertScore>,
-  estimates: List<Estimate>,
-  choice: format.Flat<Choice>,
+  estimates: List<PooledUnknown>,
+  chosen: format.Flat<ScoredCutoff>,
   equal_weights: EqualWeights,
 }
 
@@ -42,13 +42,13 @@ pub fn Record.results(self) -> Results {
   claim {
     outcome = combine(@quantities(), @sheets, @method)
     are_named(result.scores, @experts, outcome)
-      and are_estimates(result.estimates, @questions, @questions.size, outcome.pooled)
-      and identical(result.choice.value, outcome.choice)
+      and are_pooled_unknowns(result.estimates, @questions, @questions.size, outcome.pooled)
+      and identical(result.chosen.value, outcome.chosen)
   }
 
   claim {
     equal = average(@quantities(), @sheets)
-    are_estimates(result.equal_weights.estimates, @questions, @questions.size, equal.pooled)
+    are_pooled_unknowns(result.equal_weights.estimates, @questions, @questions.size, equal.pooled)
       and identical(result.equal_weights.pool_score, equal.pool_score)
   }
 
@@ -56,93 +56,94 @@ pub fn Record.results(self) -> Results {
   equal = average(@quantities(), @sheets)
   Results {
     scores: named_scores(@experts, outcome),
-    estimates: estimates_of(@questions, outcome.pooled),
-    choice: format.Flat(outcome.choice),
+    estimates: pooled_unknowns(@questions, outcome.pooled),
+    chosen: format.Flat(outcome.chosen),
     equal_weights: EqualWeights {
       pool_score: equal.pool_score,
-      estimates: estimates_of(@questions, equal.pooled),
+      estimates: pooled_unknowns(@questions, equal.pooled),
     },
   }
 }
 
-fn estimates_of(questions: [ListedQuestion], ranges: [Pooled?]) -> List<Estimate> {
+fn pooled_unknowns(questions: [ListedQuestion], ranges: [Pooled?]) -> List<PooledUnknown> {
   proved require pools_unknowns(ranges, questions)
 
-  claim are_estimates(result, questions, questions.size, ranges)
+  claim are_pooled_unknowns(result, questions, questions.size, ranges)
 
-  var estimates = List<Estimate>()
+  var estimates = List<PooledUnknown>()
   for at, ListedQuestion { id, question } in questions {
     // The estimates so far are those of the questions so far.
-    invariant are_estimates(estimates, questions, at, ranges)
+    invariant are_pooled_unknowns(estimates, questions, at, ranges)
 
     pooled = ranges[at] else continue
-    estimates.push(Estimate { question: id, text: question.text, unit: question.unit, pooled })
+    estimates.push(PooledUnknown { question: id, text: question.text, unit: question.unit, pooled })
   }
 
   estimates
 }
 
 // A pooled value without the expert, minus the same value with them.
-pub data Shift is Json { low: F64, middle: F64, high: F64 }
+pub data Difference is Json { low: F64, middle: F64, high: F64 }
 
-pub data ShiftedEstimate is Json { question: Text, pooled: Pooled, shift: Shift }
+pub data ShiftedUnknown is Json { question: Text, pooled: Pooled, shift: Difference }
 
-pub data Removal is Json {
+// The study's figures without one expert, and how far each pooled value moves.
+pub data Shift is Json {
   without: Person,
   scores: List<ExpertScore>,
-  estimates: List<ShiftedEstimate>,
-  choice: format.Flat<Choice>,
+  estimates: List<ShiftedUnknown>,
+  chosen: format.Flat<ScoredCutoff>,
 }
 
 // What the results would have been without each expert in turn.
-pub fn Record.removals(self) -> List<Removal> {
+pub fn Record.shifts(self) -> List<Shift> {
   require @experts.size == @sheets.size
 
   claim result.size == @experts.size
-  claim every at, removal in result {
+  claim every at, shift in result {
     whole = combine(@quantities(), @sheets, @method)
     outcome = combine(@quantities(), @sheets.without(at), @method)
-    identical(removal.without, @experts[at])
-      and are_named(removal.scores, @experts.without(at), outcome)
-      and are_shifts(removal.estimates, @questions, @questions.size, whole, outcome)
-      and identical(removal.choice.value, outcome.choice)
+    identical(shift.without, @experts[at])
+      and are_named(shift.scores, @experts.without(at), outcome)
+      and are_shifted_unknowns(shift.estimates, @questions, @questions.size, whole, outcome)
+      and identical(shift.chosen.value, outcome.chosen)
   }
 
   quantities = @quantities()
   whole = combine(quantities, @sheets, @method)
-  List.filled_by(@experts.size, removed => {
-    outcome = combine_without(quantities, @sheets, @method, removed)
+  List.filled_by(@experts.size, absent => {
+    outcome = combine_without(quantities, @sheets, @method, absent)
     var others = copy @experts
-    without = others.remove(removed)
-    estimates = shifted_estimates(@questions, whole, outcome)
+    without = others.remove(absent)
+    estimates = shifted_unknowns(@questions, whole, outcome)
     scores = named_scores(others, outcome)
-    Removal { without, scores, estimates, choice: format.Flat(outcome.choice) }
+    Shift { without, scores, estimates, chosen: format.Flat(outcome.chosen) }
   })
 }
 
-fn shifted_estimates(
+fn shifted_unknowns(
   questions: [ListedQuestion],
   whole: Outcome,
   outcome: Outcome,
-) -> List<ShiftedEstimate> {
+) -> List<ShiftedUnknown> {
   proved require pools_unknowns(whole.pooled, questions)
   proved require pools_unknowns(outcome.pooled, questions)
 
-  claim are_shifts(result, questions, questions.size, whole, outcome)
+  claim are_shifted_unknowns(result, questions, questions.size, whole, outcome)
 
-  var estimates = List<ShiftedEstimate>()
+  var estimates = List<ShiftedUnknown>()
   for at, ListedQuestion { id, .. } in questions {
     // The shifts so far are those of the questions so far.
-    invariant are_shifts(estimates, questions, at, whole, outcome)
+    invariant are_shifted_unknowns(estimates, questions, at, whole, outcome)
 
     (some(from), some(to)) = (whole.pooled[at], outcome.pooled[at]) else continue
-    shift = Shift {
+    shift = Difference {
       low: to.low - from.low,
       middle: to.middle - from.middle,
       high: to.high - from.high,
     }
 
-    estimates.push(ShiftedEstimate { question: id, pooled: to, shift })
+    estimates.push(ShiftedUnknown { question: id, pooled: to, shift })
   }
 
   estimates
@@ -178,8 +179,8 @@ spec fn are_named(named: [ExpertScore], experts: [Person], outcome: Outcome) -> 
 }
 
 // There's one for each unknown among the first `end` questions, in order, with its pooled range.
-spec fn are_estimates(
-  estimates: [Estimate],
+spec fn are_pooled_unknowns(
+  estimates: [PooledUnknown],
   questions: [ListedQuestion],
   end: Int,
   ranges: [Pooled?],
@@ -201,10 +202,10 @@ spec fn pools_unknowns(ranges: [Pooled?], questions: [ListedQuestion]) -> Bool {
     and every at, entry in questions { (ranges[at] is none) == entry.question.quantity.is_test() }
 }
 
-// Like `are_estimates` for the ranges in `outcome`, and each also says how far it is from the one
-// in `whole`.
-spec fn are_shifts(
-  estimates: [ShiftedEstimate],
+// Like `are_pooled_unknowns` for the ranges in `outcome`, and each also says how far it is from the
+// one in `whole`.
+spec fn are_shifted_unknowns(
+  estimates: [ShiftedUnknown],
   questions: [ListedQuestion],
   end: Int,
   whole: Outcome,
@@ -219,11 +220,11 @@ spec fn are_shifts(
       estimates[i].question == questions[at].id
         and identical(some(estimates[i].pooled), outcome.pooled[at])
         and whole.pooled[at] is some(from)
-        and is_shift(estimates[i].shift, from, estimates[i].pooled)
+        and is_difference(estimates[i].shift, from, estimates[i].pooled)
     }
 }
 
-spec fn is_shift(shift: Shift, from: Pooled, to: Pooled) -> Bool {
+spec fn is_difference(shift: Difference, from: Pooled, to: Pooled) -> Bool {
   identical(shift.low, to.low - from.low)
     and identical(shift.middle, to.middle - from.middle)
     and identical(shift.high, to.high - from.high)

@@ -3,7 +3,7 @@ import server/scenarios { power_loss, start }
 import ./figures { is_near }
 import ./scenes { BuiltStudy, Plan, Row, bo_ranges, cy_ranges, new_plan, with_server }
 
-// Its figures come from the same reference as those in panel.tests.
+// Its figures come from the same reference as those in classical_model.tests.
 fn reference_study() -> BuiltStudy {
   new_plan()
     .closed([[(5.0, 10.0, 15.0), (20.0, 40.0, 70.0)], [(1.0, 2.0, 3.0), (90.0, 95.0, 100.0)]])

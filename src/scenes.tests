@@ -69,7 +69,7 @@ pub fn estimate(expert: TestClient, study: Str, rows: [Row]) -> Reply {
   expert.put("{study}/estimates", estimates_body(expert, study, rows))
 }
 
-data Estimates is json.Json { ranges: Map<Text, Range> }
+data SheetBody is json.Json { ranges: Map<Text, Range> }
 
 pub fn estimates_body(reader: TestClient, study: Str, rows: [Row]) -> Text {
   listed = reader.get("{study}/questions")
@@ -78,7 +78,7 @@ pub fn estimates_body(reader: TestClient, study: Str, rows: [Row]) -> Text {
     ranges[listed.text_at("questions.{at}.id")] = Range { low, middle, high }
   }
 
-  json.encode(Estimates { ranges })
+  json.encode(SheetBody { ranges })
 }
 
 // ## A whole study

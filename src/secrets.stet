@@ -28,7 +28,7 @@ pub type Read =
   | template  // which is read by copying the study
   | ranges(expert_id: Text)
   | results
-  | removals
+  | shifts
 
 inline fn look_alike(
   one: State,
@@ -48,7 +48,7 @@ inline fn look_alike(
     :template => agree(one, other, state => state.template(caller.id, study_id))
     :ranges(expert_id) => agree(one, other, state => state.ranges(caller, study_id, expert_id))
     :results => agree(one, other, state => state.results(caller, study_id))
-    :removals => agree(one, other, state => state.removals(caller, study_id))
+    :shifts => agree(one, other, state => state.shifts(caller, study_id))
   }
 }
 

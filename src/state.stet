@@ -7,7 +7,7 @@ import json { Json }
 import server/saved_state { Tx }
 import server/store
 import ./cutoffs { Method }
-import ./panel { Quantity, Sheet }
+import ./classical_model { Quantity, Sheet }
 import ./ranges { Range }
 
 const max_studies = 1_000  // for each coordinator

@@ -3,7 +3,7 @@ import json { Json }
 import server/http { Created, Reply, Request, Response, SignedIn }
 import server/verbs { Verbs }
 import ./cutoffs { Method }
-import ./reports { Removal, Results }
+import ./reports { Shift, Results }
 import ./state { database, Summary, Title }
 
 pub fn add_routes(edit router: http.Router<Text>) {
@@ -88,8 +88,8 @@ fn results(caller: SignedIn<Text>, request: Request, study_id: Str) -> Results {
   database.read(request, state => state.results(caller, study_id))
 }
 
-data Shifts is Json { shifts: List<Removal> }
+data Shifts is Json { shifts: List<Shift> }
 
 fn shifts(caller: SignedIn<Text>, request: Request, study_id: Str) -> Shifts {
-  database.read(request, state => Shifts { shifts: state.removals(caller, study_id) })
+  database.read(request, state => Shifts { shifts: state.shifts(caller, study_id) })
 }

@@ -15,10 +15,10 @@ data NewQuestion is Json { text: Text, scale: Text, answer: F64? }
 data Question is Json { id: Text, text: Text, unit: Text, scale: Text, answer: F64? }
 data Questions is Json { questions: List<Question> }
 data Range is Json { low: F64, middle: F64, high: F64 }
-data Estimates is Json { ranges: Map<Text, Range> }
+data SheetBody is Json { ranges: Map<Text, Range> }
 data Score is Json { calibration: F64, weight: F64 }
-data Estimate is Json { pooled: Range }
-data Results is Json { scores: List<Score>, estimates: List<Estimate> }
+data PooledUnknown is Json { pooled: Range }
+data Results is Json { scores: List<Score>, estimates: List<PooledUnknown> }
 data Shifts is Json { shifts: List<Results> }
 
 // Starts the server, and waits until it says that it's ready.
@@ -101,7 +101,7 @@ fn close_study(
 
     var ranges = Map<Text, Range>()
     for at, question_id in question_ids { ranges[question_id] = range_of(number, at) }
-    put_json(expert, id, "estimates", json.encode(Estimates { ranges }))
+    put_json(expert, id, "estimates", json.encode(SheetBody { ranges }))
   }
 
   _ = ann.post_json<Saved>("/studies/{id}/close", `{}`)

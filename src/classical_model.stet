@@ -1,5 +1,6 @@
-// The whole method: from a study's questions and its experts' ranges to scores and pooled ranges.
-import ./cutoffs { Choice, Method }
+// The whole method, which is Cooke's classical model: from a study's questions and its experts'
+// ranges to scores and pooled ranges.
+import ./cutoffs { ScoredCutoff, Method }
 import ./distributions { Scale }
 import ./pooling { Pooled, pool }
 import ./ranges { Interval, Range, Value, falls_in }
@@ -28,7 +29,7 @@ pub type Sheet = List<Range>
 pub data Outcome {
   scores: List<Score>,    // by expert
   pooled: List<Pooled?>,  // by question, and none for a test
-  choice: Choice,
+  chosen: ScoredCutoff,
 }
 
 pub fn combine(quantities: [Quantity], sheets: [Sheet], method: Method) -> Outcome {
@@ -38,8 +39,8 @@ pub fn combine(quantities: [Quantity], sheets: [Sheet], method: Method) -> Outco
   claim {
     asked = tests_among(quantities, sheets)
     uncut = score_experts(asked, sheets.size)
-    identical(result.choice, method.choose(asked, uncut))
-      and identical(result.scores, weigh(uncut, result.choice.cutoff_used))
+    identical(result.chosen, method.choose(asked, uncut))
+      and identical(result.scores, weigh(uncut, result.chosen.cutoff_used))
   }
 
   claim result.pooled.size == quantities.size
@@ -48,7 +49,7 @@ pub fn combine(quantities: [Quantity], sheets: [Sheet], method: Method) -> Outco
   // An unknown is pooled from the kept experts' ranges for it, by the weights that are reported.
   claim every at, quantity in quantities {
     if result.pooled[at] is some(found) {
-      counted = kept_experts(result.scores, result.choice.cutoff_used)
+      counted = kept_experts(result.scores, result.chosen.cutoff_used)
       ranges = ranges_for(at, counted.map(expert => sheets[expert]))
       identical(
         found,
@@ -58,14 +59,14 @@ pub fn combine(quantities: [Quantity], sheets: [Sheet], method: Method) -> Outco
   }
 
   // Someone is always kept, and nobody else has any weight.
-  claim result.scores.any(score => score.is_kept(result.choice.cutoff_used))
+  claim result.scores.any(score => score.is_kept(result.chosen.cutoff_used))
   claim every score in result.scores {
-    score.is_kept(result.choice.cutoff_used) or score.weight == 0.0
+    score.is_kept(result.chosen.cutoff_used) or score.weight == 0.0
   }
 
   // With no cutoff and no optimising, everyone is kept.
   claim if method.cutoff == 0.0 and not method.optimise {
-    result.scores.all(score => score.is_kept(result.choice.cutoff_used))
+    result.scores.all(score => score.is_kept(result.chosen.cutoff_used))
   }
 
   // Each expert's counts are of their own ranges, against the answers to the same questions.
@@ -78,8 +79,8 @@ pub fn combine(quantities: [Quantity], sheets: [Sheet], method: Method) -> Outco
 
   tests = tests_among(quantities, sheets)
   scored = score_experts(tests, sheets.size)
-  choice = method.choose(tests, scored)
-  scores = weigh(scored, choice.cutoff_used)
+  chosen = method.choose(tests, scored)
+  scores = weigh(scored, chosen.cutoff_used)
   prove every expert, sheet in sheets {
     every interval: Interval {
       scores[expert].intervals.count(interval) == answers_in(interval, quantities, sheet)
@@ -89,10 +90,10 @@ pub fn combine(quantities: [Quantity], sheets: [Sheet], method: Method) -> Outco
   }
 
   // A weight of 0 isn't enough to leave an expert out, since their ranges would still set the ends.
-  kept = kept_experts(scores, choice.cutoff_used)
+  kept = kept_experts(scores, chosen.cutoff_used)
   weights = kept.map(expert => scores[expert].weight)
   pooled = pool_unknowns(quantities, kept.map(expert => sheets[expert]), weights)
-  Outcome { scores, pooled, choice }
+  Outcome { scores, pooled, chosen }
 }
 
 fn kept_experts(scores: [Score], cutoff: F64) -> List<Int> {
@@ -210,7 +211,7 @@ pub proof fn only_tests_are_scored(quantities: [Quantity], method: Method, a: [S
 
   claim if combine(quantities, a, method) returns one
       and combine(quantities, b, method) returns other {
-    identical(one.scores, other.scores) and identical(one.choice, other.choice)
+    identical(one.scores, other.scores) and identical(one.chosen, other.chosen)
   }
 
   same_tests(quantities.size, quantities, a, b)
@@ -234,7 +235,7 @@ pub proof fn cut_experts_have_no_say(
   claim if combine(quantities, a, method) returns one
       and combine(quantities, b, method) returns other {
     are_kept_alike = every expert, score in one.scores {
-      if score.is_kept(one.choice.cutoff_used) { identical(a[expert], b[expert]) }
+      if score.is_kept(one.chosen.cutoff_used) { identical(a[expert], b[expert]) }
     }
 
     if are_kept_alike { identical(one, other) }

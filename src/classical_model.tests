@@ -98,13 +98,13 @@ test "weights are above zero and add up to 1, and the pool's score is finite" (
 ) {
   all = [first] + others
   is_allowed = scale.allows(answer) and all.all(range => scale.allows(range.low))
-  chosen = if is_allowed { scale } else { Scale.linear }
-  asked = [Quantity { scale: chosen, answer }, Quantity { scale: chosen, answer: none }]
+  usable = if is_allowed { scale } else { Scale.linear }
+  asked = [Quantity { scale: usable, answer }, Quantity { scale: usable, answer: none }]
   outcome = combine(asked, all.map(range => [range, range]), Method {})
   weights = outcome.scores.map(score => score.weight)
   expect weights.all(weight => weight > 0.0) and weights.sum().is_near(1.0, 1e-12)
-  expect 0.0 < outcome.choice.pool_score.calibration <= 1.0
-    and 0.018 < outcome.choice.pool_score.information < 1e3
+  expect 0.0 < outcome.chosen.pool_score.calibration <= 1.0
+    and 0.018 < outcome.chosen.pool_score.information < 1e3
 }
 
 // Any values that a client may send. Each expert has a range for two tests and an unknown.
@@ -118,15 +118,15 @@ test "any method gives finite figures, and optimising never worsens the pool's s
   all: List<Sheet> = ([first] + others).map(ranges => ranges.map(range => range))
   is_allowed = answers.all(answer => scale.allows(answer))
     and all.all(ranges => ranges.all(range => scale.allows(range.low)))
-  chosen = if is_allowed { scale } else { Scale.linear }
-  asked = answers.map(answer => Quantity { scale: chosen, answer })
-    + [Quantity { scale: chosen, answer: none }]
+  usable = if is_allowed { scale } else { Scale.linear }
+  asked = answers.map(answer => Quantity { scale: usable, answer })
+    + [Quantity { scale: usable, answer: none }]
 
   merits = [false, true].map(optimise => {
-    Outcome { scores, choice, .. } = combine(asked, all, Method { cutoff, optimise })
+    Outcome { scores, chosen, .. } = combine(asked, all, Method { cutoff, optimise })
     expect scores.sum(score => score.weight).is_near(1.0, 1e-12)
-    expect scores.all(score => (score.weight > 0.0) == score.is_kept(choice.cutoff_used))
-    PoolScore { calibration, information, .. } = choice.pool_score
+    expect scores.all(score => (score.weight > 0.0) == score.is_kept(chosen.cutoff_used))
+    PoolScore { calibration, information, .. } = chosen.pool_score
     expect 0.0 < calibration <= 1.0 and 0.018 < information < 1e3
     calibration * information
   })
@@ -142,7 +142,7 @@ test "a cutoff within one part in a billion of a calibration is reached" {
   expect (combine(quantities, sheets(), method).scores[1].weight > 0.0) == (over < 1e-9)
 
   highest = Method { cutoff: calibrations[0] * (1.0 + over) }
-  Choice { cutoff_used, cutoff_met, .. } = combine(quantities, sheets(), highest).choice
+  ScoredCutoff { cutoff_used, cutoff_met, .. } = combine(quantities, sheets(), highest).chosen
   expect cutoff_met == (over < 1e-9)
   expect if cutoff_met { cutoff_used == highest.cutoff } else { cutoff_used < highest.cutoff }
 }

@@ -1,4 +1,4 @@
-// The routes for the experts' sealed ranges.
+// The routes for an expert's sheet of sealed ranges, which the paths call their estimates.
 import json { Json }
 import server/http { Request, Response, SignedIn }
 import server/verbs { Verbs }
@@ -12,19 +12,19 @@ pub fn add_routes(edit router: http.Router<Text>) {
   router.read("GET /studies/:study_id/experts/:expert_id/estimates", show)
 }
 
-data Estimates is Json { ranges: Map<Text, Range> }  // by question id
+data SheetBody is Json { ranges: Map<Text, Range> }  // by question id
 
-fn submit(caller: SignedIn<Text>, request: Request, study_id: Str, body: Estimates) -> Response {
+fn submit(caller: SignedIn<Text>, request: Request, study_id: Str, body: SheetBody) -> Response {
   database.write(request, caller, (state, tx) => {
     state.submit(tx, study_id, body.ranges)
     http.json_of(200, body)
   })
 }
 
-fn show_own(caller: SignedIn<Text>, request: Request, study_id: Str) -> Estimates {
+fn show_own(caller: SignedIn<Text>, request: Request, study_id: Str) -> SheetBody {
   show(caller, request, study_id, caller.id)
 }
 
-fn show(caller: SignedIn<Text>, request: Request, study_id: Str, expert_id: Str) -> Estimates {
-  database.read(request, state => Estimates { ranges: state.ranges(caller, study_id, expert_id) })
+fn show(caller: SignedIn<Text>, request: Request, study_id: Str, expert_id: Str) -> SheetBody {
+  database.read(request, state => SheetBody { ranges: state.ranges(caller, study_id, expert_id) })
 }
