@@ -42,6 +42,8 @@ fn sheets() -> List<Sheet> {
   ]
 }
 
+fn three_experts() -> Round { Round { quantities, sheets: sheets() } }
+
 fn are_near(found: [F64], expected: [F64]) -> Bool {
   found.size == expected.size
     and every at, value in expected { found[at].is_near(value, value.abs() * 1e-10) }
@@ -53,7 +55,7 @@ fn Outcome.values(self, question: Size) -> List<F64> {
 }
 
 test "a study of three experts matches the reference" {
-  outcome = combine(quantities, sheets(), Method {})
+  outcome = three_experts().combine(Method {})
   scores = outcome.scores
   expect are_near(scores.map(score => score.calibration), [
     0.808036082706, 0.0207122197344, 0.808036082706,
@@ -78,14 +80,14 @@ test "the plain version that the routes are compared with matches the reference 
 }
 
 test "removing the vague expert changes how the other two compare" {
-  outcome = combine_without(quantities, sheets(), Method {}, 2)
+  outcome = three_experts().without(2).combine(Method {})
   expect are_near(outcome.scores.map(score => score.weight), [0.661936505279, 0.338063494721])
   expect are_near(outcome.values(1), [21.0039203149, 56.0622784491, 99.165116889])
   expect are_near(outcome.values(4), [1121.69913506, 33717.0402837, 383407.919904])
 }
 
 test "removing one of two experts leaves the other's ranges" {
-  outcome = combine_without(quantities, sheets()[..2], Method {}, 0)
+  outcome = Round { quantities, sheets: sheets()[..2] }.without(0).combine(Method {})
   expect outcome.scores[0].weight == 1.0 and outcome.values(4) == [2e5, 3e5, 4e5]
 }
 
@@ -100,7 +102,8 @@ test "weights are above zero and add up to 1, and the pool's score is finite" (
   is_allowed = scale.allows(answer) and all.all(range => scale.allows(range.low))
   usable = if is_allowed { scale } else { Scale.linear }
   asked = [Quantity { scale: usable, answer }, Quantity { scale: usable, answer: none }]
-  outcome = combine(asked, all.map(range => [range, range]), Method {})
+  round = Round { quantities: asked, sheets: all.map(range => [range, range]) }
+  outcome = round.combine(Method {})
   weights = outcome.scores.map(score => score.weight)
   expect weights.all(weight => weight > 0.0) and weights.sum().is_near(1.0, 1e-12)
   expect 0.0 < outcome.chosen.pool_score.calibration <= 1.0
@@ -122,8 +125,9 @@ test "any method gives finite figures, and optimising never worsens the pool's s
   asked = answers.map(answer => Quantity { scale: usable, answer })
     + [Quantity { scale: usable, answer: none }]
 
+  round = Round { quantities: asked, sheets: all }
   merits = [false, true].map(optimise => {
-    Outcome { scores, chosen, .. } = combine(asked, all, Method { cutoff, optimise })
+    Outcome { scores, chosen, .. } = round.combine(Method { cutoff, optimise })
     expect scores.sum(score => score.weight).is_near(1.0, 1e-12)
     expect scores.all(score => (score.weight > 0.0) == score.is_kept(chosen.cutoff_used))
     PoolScore { calibration, information, .. } = chosen.pool_score
@@ -132,17 +136,17 @@ test "any method gives finite figures, and optimising never worsens the pool's s
   })
 
   expect merits[1] >= merits[0] * (1.0 - 1e-9)
-  expect 0.018 < average(asked, all).pool_score.information < 1e3
+  expect 0.018 < round.average().pool_score.information < 1e3
 }
 
 test "a cutoff within one part in a billion of a calibration is reached" {
-  calibrations = combine(quantities, sheets(), Method {}).scores.map(score => score.calibration)
+  calibrations = three_experts().combine(Method {}).scores.map(score => score.calibration)
   over = each(-1e-3, 0.0, 0.9e-9, 1.1e-9)
   method = Method { cutoff: calibrations[1] * (1.0 + over) }
-  expect (combine(quantities, sheets(), method).scores[1].weight > 0.0) == (over < 1e-9)
+  expect (three_experts().combine(method).scores[1].weight > 0.0) == (over < 1e-9)
 
   highest = Method { cutoff: calibrations[0] * (1.0 + over) }
-  ScoredCutoff { cutoff_used, cutoff_met, .. } = combine(quantities, sheets(), highest).chosen
+  ScoredCutoff { cutoff_used, cutoff_met, .. } = three_experts().combine(highest).chosen
   expect cutoff_met == (over < 1e-9)
   expect if cutoff_met { cutoff_used == highest.cutoff } else { cutoff_used < highest.cutoff }
 }

@@ -3,7 +3,7 @@
 import format
 import json { Json }
 import ./cutoffs { ScoredCutoff, Method }
-import ./classical_model { Outcome, Quantity, Sheet, average, combine, combine_without }
+import ./classical_model { Outcome, Round, Sheet }
 import ./pooling { Pooled }
 import ./scoring { PoolScore, Score }
 import ./state { ListedQuestion }
@@ -18,11 +18,12 @@ pub data Record {
   method: Method,
 }
 
-fn Record.quantities(self) -> List<Quantity> {
-  claim result.size == @questions.size
-  claim every at, entry in @questions { identical(result[at], entry.question.quantity) }
+fn Record.round(self) -> Round {
+  claim identical(result.sheets, @sheets)
+  claim result.quantities.size == @questions.size
+  claim every at, entry in @questions { identical(result.quantities[at], entry.question.quantity) }
 
-  @questions.map(entry => entry.question.quantity)
+  Round { quantities: @questions.map(entry => entry.question.quantity), sheets: @sheets }
 }
 
 pub data ExpertScore is Json { expert: Person, score: format.Flat<Score> }
@@ -40,20 +41,21 @@ pub fn Record.results(self) -> Results {
   require @experts.size == @sheets.size
 
   claim {
-    outcome = combine(@quantities(), @sheets, @method)
+    outcome = @round().combine(@method)
     are_named(result.scores, @experts, outcome)
       and are_pooled_unknowns(result.estimates, @questions, @questions.size, outcome.pooled)
       and identical(result.chosen.value, outcome.chosen)
   }
 
   claim {
-    equal = average(@quantities(), @sheets)
+    equal = @round().average()
     are_pooled_unknowns(result.equal_weights.estimates, @questions, @questions.size, equal.pooled)
       and identical(result.equal_weights.pool_score, equal.pool_score)
   }
 
-  outcome = combine(@quantities(), @sheets, @method)
-  equal = average(@quantities(), @sheets)
+  round = @round()
+  outcome = round.combine(@method)
+  equal = round.average()
   Results {
     scores: named_scores(@experts, outcome),
     estimates: pooled_unknowns(@questions, outcome.pooled),
@@ -101,18 +103,18 @@ pub fn Record.shifts(self) -> List<Shift> {
 
   claim result.size == @experts.size
   claim every at, shift in result {
-    whole = combine(@quantities(), @sheets, @method)
-    outcome = combine(@quantities(), @sheets.without(at), @method)
+    whole = @round().combine(@method)
+    outcome = @round().without(at).combine(@method)
     identical(shift.without, @experts[at])
       and are_named(shift.scores, @experts.without(at), outcome)
       and are_shifted_unknowns(shift.estimates, @questions, @questions.size, whole, outcome)
       and identical(shift.chosen.value, outcome.chosen)
   }
 
-  quantities = @quantities()
-  whole = combine(quantities, @sheets, @method)
+  round = @round()
+  whole = round.combine(@method)
   List.filled_by(@experts.size, absent => {
-    outcome = combine_without(quantities, @sheets, @method, absent)
+    outcome = round.without(absent).combine(@method)
     var others = copy @experts
     without = others.remove(absent)
     estimates = shifted_unknowns(@questions, whole, outcome)
