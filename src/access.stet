@@ -3,7 +3,7 @@ part of state
 
 import server/http { SignedIn }
 import server/members { Members }
-import ./reports { Person, Record, Shift, Results }
+import ./reports { Person, Record, Results, Shift }
 
 spec fn State.is_part_of(self, user_id: Str, study_id: Str) -> Bool {
   @studies.row(study_id) is some(study)

@@ -2,7 +2,7 @@
 // ranges to scores and pooled ranges.
 part classical_proofs
 
-import ./cutoffs { ScoredCutoff, Method }
+import ./cutoffs { Method, ScoredCutoff }
 import ./distributions { Scale }
 import ./pooling { Pooled, pool }
 import ./ranges { Interval, Range, Value, falls_in }

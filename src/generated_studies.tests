@@ -1,10 +1,10 @@
 // Runs whole studies through the routes, and compares their reports with plain.tests's version.
 import json { Json }
 import server/scenarios { Reply, TestClient }
+import ./classical_model { Quantity }
 import ./cutoffs { Method }
 import ./distributions { Scale }
 import ./figures { is_near }
-import ./classical_model { Quantity }
 import ./plain
 import ./ranges { Range }
 import ./scenes {

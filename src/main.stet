@@ -10,10 +10,10 @@ import server/http
 import server/members
 import server/saved_state
 import ./accounts
-import ./sheets
 import ./experts
 import ./join_codes
 import ./questions
+import ./sheets
 import ./state { database }
 import ./studies
 

@@ -1,8 +1,8 @@
 // A slow, plain version of the whole method, written from README.md. It uses the program's types,
 // but none of its code.
 import math { pi }
-import ./cutoffs { Method }
 import ./classical_model { Quantity, Sheet }
+import ./cutoffs { Method }
 
 const levels = [0.0, 0.05, 0.5, 0.95, 1.0]
 

@@ -3,8 +3,8 @@ import error
 import json { Json }
 import server/http { Created, Reply, Request, Response, SignedIn }
 import server/verbs { Verbs }
-import ./distributions { Scale }
 import ./classical_model { Quantity }
+import ./distributions { Scale }
 import ./ranges { Value }
 import ./state { database, Question, Unit, Wording }
 

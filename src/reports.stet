@@ -2,8 +2,8 @@
 // rows that can no longer change.
 import format
 import json { Json }
-import ./cutoffs { ScoredCutoff, Method }
 import ./classical_model { Outcome, Round, Sheet }
+import ./cutoffs { Method, ScoredCutoff }
 import ./pooling { Pooled }
 import ./scoring { PoolScore, Score }
 import ./state { ListedQuestion }
@@ -43,13 +43,13 @@ pub fn Record.results(self) -> Results {
   claim {
     outcome = @round().combine(@method)
     are_named(result.scores, @experts, outcome)
-      and are_pooled_unknowns(result.estimates, @questions, @questions.size, outcome.pooled)
+      and are_named_unknowns(result.estimates, @questions, @questions.size, outcome.pooled)
       and identical(result.chosen.value, outcome.chosen)
   }
 
   claim {
     equal = @round().average()
-    are_pooled_unknowns(result.equal_weights.estimates, @questions, @questions.size, equal.pooled)
+    are_named_unknowns(result.equal_weights.estimates, @questions, @questions.size, equal.pooled)
       and identical(result.equal_weights.pool_score, equal.pool_score)
   }
 
@@ -58,24 +58,24 @@ pub fn Record.results(self) -> Results {
   equal = round.average()
   Results {
     scores: named_scores(@experts, outcome),
-    estimates: pooled_unknowns(@questions, outcome.pooled),
+    estimates: named_unknowns(@questions, outcome.pooled),
     chosen: format.Flat(outcome.chosen),
     equal_weights: EqualWeights {
       pool_score: equal.pool_score,
-      estimates: pooled_unknowns(@questions, equal.pooled),
+      estimates: named_unknowns(@questions, equal.pooled),
     },
   }
 }
 
-fn pooled_unknowns(questions: [ListedQuestion], ranges: [Pooled?]) -> List<PooledUnknown> {
+fn named_unknowns(questions: [ListedQuestion], ranges: [Pooled?]) -> List<PooledUnknown> {
   proved require pools_unknowns(ranges, questions)
 
-  claim are_pooled_unknowns(result, questions, questions.size, ranges)
+  claim are_named_unknowns(result, questions, questions.size, ranges)
 
   var estimates = List<PooledUnknown>()
   for at, ListedQuestion { id, question } in questions {
     // The estimates so far are those of the questions so far.
-    invariant are_pooled_unknowns(estimates, questions, at, ranges)
+    invariant are_named_unknowns(estimates, questions, at, ranges)
 
     pooled = ranges[at] else continue
     estimates.push(PooledUnknown { question: id, text: question.text, unit: question.unit, pooled })
@@ -181,7 +181,7 @@ spec fn are_named(named: [ExpertScore], experts: [Person], outcome: Outcome) -> 
 }
 
 // There's one for each unknown among the first `end` questions, in order, with its pooled range.
-spec fn are_pooled_unknowns(
+spec fn are_named_unknowns(
   estimates: [PooledUnknown],
   questions: [ListedQuestion],
   end: Int,
@@ -204,7 +204,7 @@ spec fn pools_unknowns(ranges: [Pooled?], questions: [ListedQuestion]) -> Bool {
     and every at, entry in questions { (ranges[at] is none) == entry.question.quantity.is_test() }
 }
 
-// Like `are_pooled_unknowns` for the ranges in `outcome`, and each also says how far it is from the
+// Like `are_named_unknowns` for the ranges in `outcome`, and each also says how far it is from the
 // one in `whole`.
 spec fn are_shifted_unknowns(
   estimates: [ShiftedUnknown],

@@ -6,8 +6,8 @@ import error
 import json { Json }
 import server/saved_state { Tx }
 import server/store
-import ./cutoffs { Method }
 import ./classical_model { Quantity, Sheet }
+import ./cutoffs { Method }
 import ./ranges { Range }
 
 const max_studies = 1_000  // for each coordinator

@@ -3,7 +3,7 @@ import json { Json }
 import server/http { Created, Reply, Request, Response, SignedIn }
 import server/verbs { Verbs }
 import ./cutoffs { Method }
-import ./reports { Shift, Results }
+import ./reports { Results, Shift }
 import ./state { database, Summary, Title }
 
 pub fn add_routes(edit router: http.Router<Text>) {
